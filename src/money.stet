@@ -1,0 +1,29 @@
+// Amounts of money and yearly rates, both exact.
+
+pub type Money = Decimal(2)
+pub type Amount = Money where it >= 0
+
+pub type Percent = Decimal(10)
+
+// A yearly rate can be above 100%, as double declining balance is for a life under two years.
+pub type Rate = Percent where it >= 0
+
+// The nearest whole number to a fraction that isn't negative, with a half going up.
+pub spec fn rounded(numerator: Int, denominator: Int) -> Int {
+  if denominator > 0 { (2 * numerator + denominator) / (2 * denominator) } else { 0 }
+}
+
+// Returns a fraction of an amount, to the nearest cent. This is the program's only rounding.
+pub fn share(amount: Amount, part: Int, whole: Int) -> Amount {
+  require 0 <= part <= whole and whole > 0
+  claim result.units == rounded(amount.units * part, whole)
+  claim result <= amount
+  claim if part == whole { result == amount }
+
+  amount.mul_div(part, whole, :half_up) else never
+}
+
+expect share(100, 1, 3) == 33.33
+expect share(100, 2, 3) == 66.67
+expect share(0.05, 1, 2) == 0.03
+expect share(92233720368547758.07, 12, 12) == 92233720368547758.07
