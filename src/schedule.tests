@@ -1,0 +1,60 @@
+import ./money { Money }
+
+fn date(text: Str) -> time.Date { time.Date.read(text) else panic("not a date") }
+
+fn asset(cost: Amount, salvage: Amount, rate: Rate, start: Str, months: Int) -> Asset {
+  Asset { cost, salvage, rate, life: Life.starting(date(start), months) else panic("not a life") }
+}
+
+// Lists each year's depreciation, with a * on those by straight line.
+fn write_offs(asset: Asset) -> Text {
+  marked = build(asset).map(line => {
+    if line.method is :straight_line { "{line.depreciation}*" } else { "{line.depreciation}" }
+  })
+
+  marked.join(" ")
+}
+
+test "the textbook case switches in the fourth year" {
+  expect write_offs(asset(10_000, 0, 40, "2024-01-01", 60))
+    == "4000.00 2400.00 1440.00 1080.00* 1080.00*"
+}
+
+// The US tax tables give 20%, 32%, 19.2%, 11.52%, 11.52% and 5.76% for five-year property. The two
+// methods tie in the fourth year, which isn't yet a reason to switch.
+test "half a year at each end matches the published five-year table" {
+  expect write_offs(asset(10_000, 0, 40, "2024-07-01", 60))
+    == "2000.00 3200.00 1920.00 1152.00 1152.00* 576.00*"
+}
+
+// A whole year of straight line, 240.00, would beat one month of declining balance.
+test "a short first year compares both methods over the same months" {
+  expect build(asset(1200, 0, 40, "2024-12-01", 60))[0] == Line {
+    year: 2024,
+    months: 1,
+    method: :declining_balance,
+    depreciation: 40,
+    value_left: 1160,
+  }
+}
+
+test "a low rate switches in the first year, and later years absorb the rounding" {
+  expect write_offs(asset(100, 0, 10, "2024-01-01", 36)) == "33.33* 33.34* 33.33*"
+}
+
+test "a high salvage is reached early, and nothing more is written off" {
+  expect write_offs(asset(1000, 500, 40, "2024-01-01", 48)) == "400.00 100.00 0.00 0.00"
+  expect write_offs(asset(1000, 1000, 40, "2024-01-01", 24)) == "0.00 0.00"
+}
+
+test "a life inside one year is written off in that year" {
+  expect write_offs(asset(1000, 100, 40, "2024-03-31", 4)) == "900.00*"
+}
+
+test "the largest cost, rate and life end at salvage" {
+  lines = build(
+    asset(Money.units(Int.max_value()), 0.01, each(0, 0.01, 900_000_000), "0000-01-01", 120_000)
+  )
+
+  expect lines.size == 10_000 and lines[9999].value_left == 0.01
+}
