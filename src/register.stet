@@ -1,0 +1,119 @@
+// Reads the file of assets, which is CSV with a header row.
+import csv
+import time
+import unicode
+import ./cells
+import ./life { Life }
+import ./money { Amount }
+import ./schedule { Asset }
+
+// An asset, with what the file says about it that its schedule doesn't need.
+pub data Entry { name: Text, line: Int, start: time.Date, asset: Asset }
+
+pub data Mistake { line: Int, message: Text }
+
+// The failure for a file that can't be used. Its mistakes are in the file's order.
+pub data BadFile { mistakes: List<Mistake> }
+
+table Column | expected: Str {
+  asset      | "a name"
+  date       | "a date such as 2024-07-01"
+  life       | "whole months above 0, written as 5 or 2.5 (years) or 40m"
+  cost       | "an amount such as 1200 or 1200.50"
+  salvage    | "an amount such as 0 or 150.50"
+  rate       | "a percentage such as 40% or 33.33%"
+}
+
+// `cells` has one for each Column, in that order.
+type Row { line: Int, cells: List<Text> }
+
+fn Row.cell(self, column: Column) -> Str { @cells[Int(column)] }
+
+fn Row.mistake(self, message: Str) -> Mistake { Mistake { line: @line, message } }
+
+fn Row.bad_cell(self, column: Column) -> Mistake {
+  found = if @cell(column).is_empty() { "is empty" } else { "is \"{@cell(column)}\"" }
+  @mistake("{column.name} {found}, but should be {column.expected}")
+}
+
+fn Row.name(self) -> Str {
+  if @cell(:asset).is_empty() { fail @bad_cell(:asset) }
+  @cell(:asset)
+}
+
+fn Row.date(self) -> time.Date { cells.read_date(@cell(:date)) else fail @bad_cell(:date) }
+
+fn Row.months(self) -> Int { cells.read_life(@cell(:life)) else fail @bad_cell(:life) }
+
+fn Row.amount(self, column: Column) -> Amount {
+  cells.read_amount(@cell(column)) else fail @bad_cell(column)
+}
+
+fn Row.entry(self) -> Entry {
+  name = @name()
+  start = @date()
+  life = Life.starting(start, @months()) else fail @mistake("the life runs past the year 9999")
+  cost = @amount(:cost)
+  salvage = @amount(:salvage)
+  rate = cells.read_rate(@cell(:rate)) else fail @bad_cell(:rate)
+  if salvage > cost {
+    fail @mistake("salvage, {salvage}, is more than the cost, {cost}")
+  }
+
+  Entry { name, line: @line, start, asset: Asset { cost, salvage, rate, life } }
+}
+
+fn column_positions(names: [Text]) -> List<Int> {
+  Column.all.map(column => {
+    names.find(column.name) else {
+      header = Column.all.map(each => each.name).join(",")
+      fail Mistake {
+        line: 1,
+        message: "there's no {column.name} column; the header needs {header}",
+      }
+    }
+  })
+}
+
+// Leaves out the rows of empty cells that a spreadsheet saves for a blank line.
+fn read_rows(text: Str) -> List<Row> {
+  var reader = csv.named_reader(text, ','), rows = List<Row>()
+  reader.rename_columns(name => unicode.trim(name).lower_ascii())
+  positions = column_positions(reader.names)
+  while reader.next() {
+    row = Row { line: reader.line, cells: positions.map(at => Text(unicode.trim(reader.row[at]))) }
+    if row.cells.any(cell => not cell.is_empty()) { rows.push(row) }
+  }
+
+  rows
+}
+
+fn add_asset(edit entries: Map<Text, Entry>, row: Row) {
+  entry = row.entry()
+  if entries.get(entry.name) is some(first) {
+    fail row.mistake("\"{entry.name}\" is already an asset, on line {first.line}")
+  }
+
+  entries[entry.name] = entry
+}
+
+// Returns the assets in the file's order, or fails with BadFile.
+pub fn read(text: Str) -> List<Entry> {
+  rows = read_rows(text) catch e {
+    mistake = match e {
+      Mistake(mistake) => mistake
+      csv.ParseError(error) => Mistake { line: error.line, message: "{error.kind.message()}" }
+    }
+
+    fail BadFile { mistakes: [mistake] }
+  }
+
+  var entries = Map<Text, Entry>(), mistakes = List<Mistake>()
+  for row in rows {
+    add_asset(edit entries, row) catch mistake { mistakes.push(mistake) }
+  }
+
+  if not mistakes.is_empty() { fail BadFile { mistakes } }
+
+  entries.values()
+}

@@ -1,0 +1,62 @@
+const header = "asset,date,life,cost,salvage,rate\n"
+
+fn mistakes_in(text: Str) -> List<Text> {
+  _ = read(text) catch e {
+    return e.mistakes.map(mistake => "{mistake.line}: {mistake.message}")
+  }
+
+  []
+}
+
+test "a row gives an asset" {
+  [van] = read(header + "Van,2024-07-15,5,30000,3000.50,40%\n") else panic("one asset")
+  life = Life.starting(van.start, 60) else panic("a valid life")
+  expect van.name == "Van" and "{van.start}" == "2024-07-15"
+  expect van.asset == Asset { cost: 30_000, salvage: 3000.50, rate: 40, life }
+}
+
+test "a spreadsheet's file is read, with its columns in any order" {
+  saved = "\u{feff}Rate, Salvage,Cost,Note,Life,Date,Asset\r\n"
+    + "40%, 0 ,100,new,5,2024-07-15,\"Van, blue\"\r\n,,,,,,\r\n"
+  expect read(saved) == read(header + "\"Van, blue\",2024-07-15,5,100,0,40%")
+}
+
+test "the header needs every column" {
+  expect mistakes_in("asset,date,life,cost,rate\n")
+    == ["1: there's no salvage column; the header needs asset,date,life,cost,salvage,rate"]
+  expect mistakes_in("")
+    == ["1: there's no asset column; the header needs asset,date,life,cost,salvage,rate"]
+  expect read(header).is_empty()
+}
+
+test "a comma in an amount doesn't shift the cells" {
+  expect mistakes_in(header + "Van,2024-07-15,5,30,000,0,40%\n")
+    == ["2: a row has a different number of cells than the header"]
+}
+
+test "every bad row is reported, with its line" {
+  rows = """
+    Van,2024-07-15,5,100,0,40%
+
+    ,2024-07-15,5,100,0,40%
+    A,2024-02-30,5,100,0,40%
+    B,2024-07-15,0,100,0,40%
+    C,2024-07-15,8000,100,0,40%
+    D,2024-07-15,5,-100,0,40%
+    E,2024-07-15,5,100,,40%
+    F,2024-07-15,5,100,0,0.4
+    G,2024-07-15,5,100,100.01,40%
+    Van,2025-01-01,5,100,0,40%
+    """
+  expect mistakes_in(header + rows) == [
+    "4: asset is empty, but should be a name",
+    `5: date is "2024-02-30", but should be a date such as 2024-07-01`,
+    `6: life is "0", but should be whole months above 0, written as 5 or 2.5 (years) or 40m`,
+    "7: the life runs past the year 9999",
+    `8: cost is "-100", but should be an amount such as 1200 or 1200.50`,
+    "9: salvage is empty, but should be an amount such as 0 or 150.50",
+    `10: rate is "0.4", but should be a percentage such as 40% or 33.33%`,
+    "11: salvage, 100.01, is more than the cost, 100.00",
+    `12: "Van" is already an asset, on line 2`,
+  ]
+}
