@@ -1,0 +1,41 @@
+// Lays out a schedule for a person to read.
+import printf
+import unicode
+import ./money { Money }
+import ./register { Entry }
+import ./schedule
+
+fn money_text(amount: Money) -> Text { amount.text().with_commas() }
+
+fn life_text(months: Int) -> Text {
+  if months % 12 == 0 {
+    (months / 12).with_noun("year", "years")
+  } else {
+    months.with_noun("month", "months")
+  }
+}
+
+fn heading(entry: Entry) -> Text {
+  asset = entry.asset
+  rate = asset.rate.text().without_trailing_zeros()
+  life = life_text(asset.life.end - asset.life.start)
+  "{printf.replace_control_chars(entry.name)}\n"
+    + "Cost {money_text(asset.cost)}, salvage {money_text(asset.salvage)}, rate {rate}%\n"
+    + "Life of {life} from {entry.start}\n"
+}
+
+// Returns the asset's terms, and then a table with a row for each year.
+pub fn section(entry: Entry) -> Text {
+  var rows: List<List<Text>> = [["Year", "Months", "Method", "Depreciation", "Value left"]]
+  for line in schedule.build(entry.asset) {
+    rows.push([
+      line.year.zero_pad(4),
+      "{line.months}",
+      line.method.title,
+      money_text(line.depreciation),
+      money_text(line.value_left),
+    ])
+  }
+
+  heading(entry) + unicode.format_table(rows, [:left, :right, :left, :right, :right])
+}
