@@ -1,24 +1,72 @@
 // An asset's useful life, counted in whole months.
 import time
 
-// A month, counted from January of year 0. Dates stop at year 9999, so the highest value is only
-// ever the end of a span. Every span includes its first month and leaves out its end.
-pub type Month = Int where 0 <= it <= 120_000
+const calendar_end = 10_000 * 12  // Dates stop at year 9999.
+
+// A month, counted from January of year 0. A life or a span leaves out the month that's its end.
+pub type Month = Int where 0 <= it <= calendar_end
 
 pub fn month_of(date: time.Date) -> Month { date.year * 12 + date.month - 1 }
 
-pub data Life { start: Month, end: Month } where start < end
+// From one month on, the life is expected to last until `end`.
+data Estimate { from: Month, end: Month } where from < end
 
-// Returns the life that begins with the whole of the date's month, or none if it would be empty
-// or outlast the calendar.
-pub fn Life.starting(date: time.Date, months: Int) -> Life? {
-  start = month_of(date)
-  end = try Month.of(try start.checked_add(months))
-  if start < end { Life { start, end } } else { none }
+// The first estimate is the original life, and each later one is a revision.
+pub type Life { estimates: List<Estimate> } where not estimates.is_empty()
+  // Revisions are in order, and each comes while the life before it is still running.
+  claim every i in 1..@estimates.size {
+    @estimates[i - 1].from <= @estimates[i].from < @estimates[i - 1].end
+  }
+
+// Why a life can't be given or revised.
+pub table Refusal | message: Str {
+  past_calendar   | "the life runs past the year 9999"
+  already_ended   | "the asset's life ended before this month, so it can't be revised"
+  ends_too_soon   | "the new life, counted from the asset's start, ends before this month"
 }
 
-pub fn Life.first_year(self) -> time.Year { @start / 12 }
-pub fn Life.last_year(self) -> time.Year { (@end - 1) / 12 }
+fn month_after(start: Month, months: Int) -> Month {
+  require months > 0
+
+  if months > calendar_end - start { fail Refusal.past_calendar }
+  start + months
+}
+
+// Returns the life that begins with the whole of the date's month.
+pub fn Life.starting(date: time.Date, months: Int) -> Life {
+  require months > 0
+
+  start = month_of(date)
+  Life { estimates: [Estimate { from: start, end: month_after(start, months) }] }
+}
+
+pub fn Life.start(self) -> Month { @estimates[0].from }
+
+fn Life.latest(self) -> Estimate { @estimates[@estimates.size - 1] }
+
+// The end after all of the revisions.
+pub fn Life.end(self) -> Month { @latest().end }
+
+// The end that was expected in `month`, before any later revision.
+pub fn Life.end_as_of(self, month: Month) -> Month {
+  require @start() <= month
+
+  @estimates[@estimates.partition_point(estimate => estimate.from <= month) - 1].end
+}
+
+// Makes the whole life `months` long, from the date's month on. Revise in order of date.
+pub fn Life.revise(edit self, date: time.Date, months: Int) {
+  require months > 0 and month_of(date) >= @latest().from
+
+  from = month_of(date)
+  if from >= @end() { fail Refusal.already_ended }
+  end = month_after(@start(), months)
+  if end <= from { fail Refusal.ends_too_soon }
+  @estimates.push(Estimate { from, end })
+}
+
+pub fn Life.first_year(self) -> time.Year { @start() / 12 }
+pub fn Life.last_year(self) -> time.Year { (@end() - 1) / 12 }
 
 pub data Span { from: Month, to: Month } where from < to <= from + 12
 
@@ -28,5 +76,5 @@ pub fn Span.months(self) -> Int { @to - @from }
 pub fn Life.span_in(self, year: time.Year) -> Span {
   require @first_year() <= year <= @last_year()
 
-  Span { from: max(@start, year * 12), to: min(@end, year * 12 + 12) }
+  Span { from: max(@start(), year * 12), to: min(@end(), year * 12 + 12) }
 }

@@ -20,9 +20,20 @@ pub fn declining_balance(value: Amount, salvage: Amount, rate: Rate, span: Span)
   min(amount, value - salvage)
 }
 
-// Spreads what's left above salvage evenly over the rest of the life.
+// Spreads what's left above salvage evenly over the rest of the life. Where a revision moves the
+// end, the months before it keep their share of the old life, and the rest is spread afresh.
 pub fn straight_line(above_salvage: Amount, life: Life, span: Span) -> Amount {
-  require span.to <= life.end
+  require life.start() <= span.from and span.to <= life.end()
 
-  share(above_salvage, span.months(), life.end - span.from)
+  var left = above_salvage, since = span.from
+  for month in span.from + 1..span.to {
+    end = life.end_as_of(since)
+    if life.end_as_of(month) != end {
+      left -= share(left, month - since, end - since)
+      since = month
+    }
+  }
+
+  left -= share(left, span.to - since, life.end_as_of(since) - since)
+  above_salvage - left
 }

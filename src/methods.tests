@@ -1,3 +1,5 @@
+import ./helpers { date }
+
 const year = Span { from: 0, to: 12 }
 const quarter = Span { from: 9, to: 12 }
 
@@ -14,7 +16,13 @@ test "declining balance stops at salvage" {
 }
 
 test "straight line takes an even share of the months that are left" {
-  expect straight_line(900, Life { start: 0, end: 36 }, year) == 300
-  expect straight_line(900, Life { start: 9, end: 45 }, quarter) == 75
-  expect straight_line(900, Life { start: 0, end: 12 }, quarter) == 900
+  expect straight_line(900, Life.starting(date("0000-01-01"), 36), year) == 300
+  expect straight_line(900, Life.starting(date("0000-10-01"), 36), quarter) == 75
+  expect straight_line(900, Life.starting(date("0000-01-01"), 12), quarter) == 900
+}
+
+test "straight line changes pace in the month of a revision" {
+  var life = Life.starting(date("0000-01-01"), 36)
+  life.revise(date("0000-07-01"), 18)
+  expect straight_line(900, life, year) == 525  // 6/36 of 900, and then 6/12 of 750
 }

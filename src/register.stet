@@ -52,7 +52,8 @@ fn Row.amount(self, column: Column) -> Amount {
 fn Row.entry(self) -> Entry {
   name = @name()
   start = @date()
-  life = Life.starting(start, @months()) else fail @mistake("the life runs past the year 9999")
+  months = @months()
+  life = Life.starting(start, months) catch refusal { fail @mistake(refusal.message) }
   cost = @amount(:cost)
   salvage = @amount(:salvage)
   rate = cells.read_rate(@cell(:rate)) else fail @bad_cell(:rate)

@@ -10,7 +10,7 @@ fn mistakes_in(text: Str) -> List<Text> {
 
 test "a row gives an asset" {
   [van] = read(header + "Van,2024-07-15,5,30000,3000.50,40%\n") else panic("one asset")
-  life = Life.starting(van.start, 60) else panic("a valid life")
+  life = Life.starting(van.start, 60)
   expect van.name == "Van" and "{van.start}" == "2024-07-15"
   expect van.asset == Asset { cost: 30_000, salvage: 3000.50, rate: 40, life }
 }

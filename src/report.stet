@@ -18,7 +18,7 @@ fn life_text(months: Int) -> Text {
 fn heading(entry: Entry) -> Text {
   asset = entry.asset
   rate = asset.rate.text().without_trailing_zeros()
-  life = life_text(asset.life.end - asset.life.start)
+  life = life_text(asset.life.end() - asset.life.start())
   "{printf.replace_control_chars(entry.name)}\n"
     + "Cost {money_text(asset.cost)}, salvage {money_text(asset.salvage)}, rate {rate}%\n"
     + "Life of {life} from {entry.start}\n"

@@ -1,9 +1,8 @@
+import ./helpers { date }
 import ./money { Money }
 
-fn date(text: Str) -> time.Date { time.Date.read(text) else panic("not a date") }
-
 fn asset(cost: Amount, salvage: Amount, rate: Rate, start: Str, months: Int) -> Asset {
-  Asset { cost, salvage, rate, life: Life.starting(date(start), months) else panic("not a life") }
+  Asset { cost, salvage, rate, life: Life.starting(date(start), months) }
 }
 
 // Lists each year's depreciation, with a * on those by straight line.
@@ -57,4 +56,35 @@ test "the largest cost, rate and life end at salvage" {
   )
 
   expect lines.size == 10_000 and lines[9999].value_left == 0.01
+}
+
+fn revised(take original: Asset, on: Str, months: Int) -> Asset {
+  original.life.revise(date(on), months)
+  original
+}
+
+test "a shorter life brings the switch forward" {
+  expect write_offs(revised(asset(10_000, 0, 40, "2024-01-01", 60), "2025-01-01", 36))
+    == "4000.00 3000.00* 3000.00*"
+}
+
+test "a longer life puts the switch off" {
+  expect write_offs(revised(asset(10_000, 0, 40, "2024-01-01", 60), "2027-01-01", 72))
+    == "4000.00 2400.00 1440.00 864.00 648.00* 648.00*"
+}
+
+// In 2028, declining balance would write off 432.00.
+test "a life that's lengthened after the switch stays on straight line" {
+  expect write_offs(revised(asset(10_000, 0, 40, "2024-01-01", 60), "2028-01-01", 96))
+    == "4000.00 2400.00 1440.00 1080.00* 270.00* 270.00* 270.00* 270.00*"
+}
+
+test "a life that's cut to its revision's month writes off the rest then" {
+  lines = build(revised(asset(10_000, 500, 40, "2024-01-01", 60), "2025-03-10", 15))
+  expect lines.map(line => (line.months, line.value_left)) == [(12, 6000), (3, 500)]
+}
+
+test "a revision to the same life doesn't move a cent" (cost: Amount, rate: Rate) {
+  original = asset(cost, 0, rate, "2024-02-01", 37)
+  expect build(revised(original, "2025-06-01", 37)) == build(original)
 }
