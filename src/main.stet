@@ -9,6 +9,10 @@ import ./report
 //
 //   asset,date,life,cost,salvage,rate
 //   Van,2024-07-15,5,30000,3000,40%
+//   Van,2026-04-01,3,,,
+//
+// A life is in years (5, 2.5) or months (40m). A row with no cost, salvage or rate revises the
+// asset's whole life, counted from its start, from that date on.
 data Options {
   file: cli.FileOrDash,  // the assets, or - for standard input
 }

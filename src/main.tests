@@ -37,6 +37,25 @@ test "prints each asset's schedule, from a file or standard input" with scenario
   })
 }
 
+test "a revised life is shown, and changes the schedule from its year on" with scenarios {
+  stdout = """
+    Van
+    Cost 30,000.00, salvage 3,000.00, rate 40%
+    Life of 5 years from 2024-07-15
+    Revised to 3 years in all on 2026-04-01
+    Year  Months  Method             Depreciation  Value left
+    2024       6  declining balance      6,000.00   24,000.00
+    2025      12  declining balance      9,600.00   14,400.00
+    2026      12  straight line          7,165.72    7,234.28
+    2027       6  straight line          4,234.28    3,000.00
+
+    """
+  with_tool(() => {
+    input = header + "Van,2024-07-15,5,30000,3000,40%\nVan,2026-04-01,3,,,\n"
+    expect run_command("-", input) == CommandResult { stdout }
+  })
+}
+
 test "a file with a mistake gives no schedules, even for its good rows" with scenarios {
   with_tool(() => {
     stderr = "depreciate: line 4: salvage, 2.00, is more than the cost, 1.00\n"

@@ -1,4 +1,5 @@
-// Reads the file of assets, which is CSV with a header row.
+// Reads the file of assets, which is CSV with a header row. A row that has no cost, salvage or rate
+// revises the life of the asset that it names.
 import csv
 import time
 import unicode
@@ -7,8 +8,18 @@ import ./life { Life }
 import ./money { Amount }
 import ./schedule { Asset }
 
-// An asset, with what the file says about it that its schedule doesn't need.
-pub data Entry { name: Text, line: Int, start: time.Date, asset: Asset }
+pub data Revision { name: Text, line: Int, date: time.Date, months: Int }
+
+// An asset, with what the file says about it. The revisions are in order of date, and `asset` has
+// them applied.
+pub data Entry {
+  name: Text,
+  line: Int,
+  start: time.Date,
+  original_months: Int,
+  revisions: List<Revision> = [],
+  asset: Asset,
+}
 
 pub data Mistake { line: Int, message: Text }
 
@@ -61,7 +72,16 @@ fn Row.entry(self) -> Entry {
     fail @mistake("salvage, {salvage}, is more than the cost, {cost}")
   }
 
-  Entry { name, line: @line, start, asset: Asset { cost, salvage, rate, life } }
+  asset = Asset { cost, salvage, rate, life }
+  Entry { name, line: @line, start, original_months: months, asset }
+}
+
+fn Row.is_revision(self) -> Bool {
+  @cell(:cost).is_empty() and @cell(:salvage).is_empty() and @cell(:rate).is_empty()
+}
+
+fn Row.revision(self) -> Revision {
+  Revision { name: @name(), line: @line, date: @date(), months: @months() }
 }
 
 fn column_positions(names: [Text]) -> List<Int> {
@@ -92,10 +112,33 @@ fn read_rows(text: Str) -> List<Row> {
 fn add_asset(edit entries: Map<Text, Entry>, row: Row) {
   entry = row.entry()
   if entries.get(entry.name) is some(first) {
-    fail row.mistake("\"{entry.name}\" is already an asset, on line {first.line}")
+    hint = "to revise its life, leave cost, salvage and rate empty"
+    fail row.mistake("\"{entry.name}\" is already an asset, on line {first.line}; {hint}")
   }
 
   entries[entry.name] = entry
+}
+
+fn Revision.mistake(self, message: Str) -> Mistake { Mistake { line: @line, message } }
+
+// Revisions have to be added in order of date.
+fn add_revision(edit entries: Map<Text, Entry>, revision: Revision) {
+  edit entry = entries.get(revision.name)
+    else fail revision.mistake("no row gives a cost, salvage and rate for \"{revision.name}\"")
+
+  if revision.date < entry.start {
+    fail revision.mistake("the revision is dated before the asset's start, {entry.start}")
+  }
+
+  if entry.revisions.last() is some(previous) and previous.date == revision.date {
+    fail revision.mistake("line {previous.line} already revises this asset on {revision.date}")
+  }
+
+  entry.asset.life.revise(revision.date, revision.months) catch refusal {
+    fail revision.mistake(refusal.message)
+  }
+
+  entry.revisions.push(revision)
 }
 
 // Returns the assets in the file's order, or fails with BadFile.
@@ -109,12 +152,25 @@ pub fn read(text: Str) -> List<Entry> {
     fail BadFile { mistakes: [mistake] }
   }
 
-  var entries = Map<Text, Entry>(), mistakes = List<Mistake>()
+  var entries = Map<Text, Entry>(), revisions = List<Revision>(), mistakes = List<Mistake>()
   for row in rows {
-    add_asset(edit entries, row) catch mistake { mistakes.push(mistake) }
+    {
+      if row.is_revision() { revisions.push(row.revision()) } else { add_asset(edit entries, row) }
+    } catch mistake {
+      mistakes.push(mistake)
+    }
   }
 
+  // Stop here, or the revisions of an asset with a bad row would be reported as having no asset.
   if not mistakes.is_empty() { fail BadFile { mistakes } }
+
+  for revision in revisions.sorted_by(revision => revision.date) {
+    add_revision(edit entries, revision) catch mistake { mistakes.push(mistake) }
+  }
+
+  if not mistakes.is_empty() {
+    fail BadFile { mistakes: mistakes.sorted_by(each => each.line) }
+  }
 
   entries.values()
 }

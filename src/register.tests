@@ -57,6 +57,44 @@ test "every bad row is reported, with its line" {
     "9: salvage is empty, but should be an amount such as 0 or 150.50",
     `10: rate is "0.4", but should be a percentage such as 40% or 33.33%`,
     "11: salvage, 100.01, is more than the cost, 100.00",
-    `12: "Van" is already an asset, on line 2`,
+    `12: "Van" is already an asset, on line 2; to revise its life, leave cost, salvage and rate empty`,
   ]
+}
+
+test "revisions apply in order of date, wherever they are in the file" {
+  rows = "Van,2025-03-20,4,,,\nVan,2024-07-15,5,100,0,40%\nVan,2025-03-05,7,,,\n"
+  [van] = read(header + rows) else panic("one asset")
+  expect van.revisions.map(revision => revision.line) == [4, 2]
+  expect van.asset.life.end() - van.asset.life.start() == 48
+}
+
+test "a revision that can't be followed is reported" {
+  rows = """
+    Van,2024-07-15,5,100,0,40%
+    van,2025-01-01,4,,,
+    Van,2029-07-01,9,,,
+    Van,2024-07-14,4,,,
+    Van,2026-07-01,2,,,
+    Van,2025-01-01,5,,,
+    Van,2025-01-01,6,,,
+    Van,2026-01-01,8000,,,
+    """
+  expect mistakes_in(header + rows) == [
+    `3: no row gives a cost, salvage and rate for "van"`,
+    "4: the asset's life ended before this month, so it can't be revised",
+    "5: the revision is dated before the asset's start, 2024-07-15",
+    "6: the new life, counted from the asset's start, ends before this month",
+    "8: line 7 already revises this asset on 2025-01-01",
+    "9: the life runs past the year 9999",
+  ]
+}
+
+test "a row that gives only some of the terms isn't taken for a revision" {
+  row = each("Van,2025-01-01,4,100,,", "Van,2025-01-01,4,,0,", "Van,2025-01-01,4,,,50%")
+  expect mistakes_in(header + "Van,2024-07-15,5,100,0,40%\n" + row).size == 1
+}
+
+test "a bad asset's revisions aren't blamed for it" {
+  expect mistakes_in(header + "Van,2024-07-15,5,1,2,40%\nVan,2025-01-01,4,,,\n")
+    == ["2: salvage, 2.00, is more than the cost, 1.00"]
 }

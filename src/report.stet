@@ -18,10 +18,14 @@ fn life_text(months: Int) -> Text {
 fn heading(entry: Entry) -> Text {
   asset = entry.asset
   rate = asset.rate.text().without_trailing_zeros()
-  life = life_text(asset.life.end() - asset.life.start())
-  "{printf.replace_control_chars(entry.name)}\n"
-    + "Cost {money_text(asset.cost)}, salvage {money_text(asset.salvage)}, rate {rate}%\n"
-    + "Life of {life} from {entry.start}\n"
+  var text = "{printf.replace_control_chars(entry.name)}\n"
+  text.add("Cost {money_text(asset.cost)}, salvage {money_text(asset.salvage)}, rate {rate}%\n")
+  text.add("Life of {life_text(entry.original_months)} from {entry.start}\n")
+  for revision in entry.revisions {
+    text.add("Revised to {life_text(revision.months)} in all on {revision.date}\n")
+  }
+
+  text
 }
 
 // Returns the asset's terms, and then a table with a row for each year.
