@@ -14,9 +14,10 @@ data Estimate { from: Month, end: Month } where from < end
 // The first estimate is the original life, and each later one is a revision.
 pub type Life { estimates: List<Estimate> } where not estimates.is_empty()
   // Revisions are in order, and each comes while the life before it is still running.
-  claim every i in 1..@estimates.size {
-    @estimates[i - 1].from <= @estimates[i].from < @estimates[i - 1].end
+  claim every i in 0..@estimates.size {
+    every j in i..@estimates.size { @estimates[i].from <= @estimates[j].from }
   }
+  claim every i in 1..@estimates.size { @estimates[i].from < @estimates[i - 1].end }
 
 // Why a life can't be given or revised.
 pub table Refusal | message: Str {
@@ -50,6 +51,8 @@ pub fn Life.end(self) -> Month { @latest().end }
 // The end that was expected in `month`, before any later revision.
 pub fn Life.end_as_of(self, month: Month) -> Month {
   require @start() <= month
+  claim if month < @end() { month < result }
+  claim if month >= @end() - 1 { result == @end() }
 
   @estimates[@estimates.partition_point(estimate => estimate.from <= month) - 1].end
 }

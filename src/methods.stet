@@ -24,9 +24,14 @@ pub fn declining_balance(value: Amount, salvage: Amount, rate: Rate, span: Span)
 // end, the months before it keep their share of the old life, and the rest is spread afresh.
 pub fn straight_line(above_salvage: Amount, life: Life, span: Span) -> Amount {
   require life.start() <= span.from and span.to <= life.end()
+  claim result <= above_salvage
+  claim if span.to == life.end() { result == above_salvage }
 
   var left = above_salvage, since = span.from
   for month in span.from + 1..span.to {
+    invariant span.from <= since < month and left <= above_salvage
+    invariant life.end_as_of(since) == life.end_as_of(month - 1)
+
     end = life.end_as_of(since)
     if life.end_as_of(month) != end {
       left -= share(left, month - since, end - since)

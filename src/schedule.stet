@@ -24,6 +24,9 @@ pub data Line {
 fn line_for(asset: Asset, year: time.Year, value: Amount, method_so_far: Method) -> Line {
   require asset.life.first_year() <= year <= asset.life.last_year()
   require asset.salvage <= value
+  claim result.year == year
+  claim asset.salvage <= result.value_left == value - result.depreciation
+  claim if year == asset.life.last_year() { result.value_left == asset.salvage }
 
   span = asset.life.span_in(year)
   declining = methods.declining_balance(value, asset.salvage, asset.rate, span)
@@ -42,10 +45,34 @@ fn line_for(asset: Asset, year: time.Year, value: Amount, method_so_far: Method)
   }
 }
 
+// The value with which the line at `index` opens.
+spec fn opening_value(asset: Asset, lines: [Line], index: Int) -> Amount {
+  if 0 < index <= lines.size { lines[index - 1].value_left } else { asset.cost }
+}
+
 // Returns a line for every year of the asset's life.
 pub fn build(asset: Asset) -> List<Line> {
+  claim result.size == asset.life.last_year() - asset.life.first_year() + 1
+  claim every i, line in result { line.year == asset.life.first_year() + i }
+
+  // The schedule ends exactly at salvage, and never dips below it.
+  claim result.last() is some(last) and last.value_left == asset.salvage
+  claim every line in result { line.value_left >= asset.salvage }
+
+  // The books add up, year by year and in total.
+  claim every i, line in result {
+    line.depreciation >= 0
+      and line.value_left == opening_value(asset, result, i) - line.depreciation
+  }
+
+  claim result.sum(line => line.depreciation.units) == asset.cost.units - asset.salvage.units
+
   var lines = List<Line>(), value = asset.cost, method = Method.declining_balance
   for year in asset.life.first_year()..=asset.life.last_year() {
+    invariant lines.size == year - asset.life.first_year()
+    invariant value == opening_value(asset, lines, lines.size) and value >= asset.salvage
+    invariant lines.sum(line => line.depreciation.units) == asset.cost.units - value.units
+
     line = line_for(asset, year, value, method)
     (value, method) = (line.value_left, line.method)
     lines.push(line)
