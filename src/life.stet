@@ -48,13 +48,34 @@ fn Life.latest(self) -> Estimate { @estimates[@estimates.size - 1] }
 // The end after all of the revisions.
 pub fn Life.end(self) -> Month { @latest().end }
 
+spec fn last_end_by(estimates: [Estimate], month: Int) -> Int {
+  last = estimates.last() else return 0
+  if last.from <= month { last.end } else { last_end_by(estimates[..estimates.size - 1], month) }
+}
+
+// The end given by the last estimate that was made in `month` or before it.
+pub spec fn Life.expected_end(self, month: Int) -> Int { last_end_by(@estimates, month) }
+
+proof fn later_estimates_are_skipped(estimates: [Estimate], at: Int, month: Int) {
+  require 0 <= at < estimates.size and estimates[at].from <= month
+  require every i in at + 1..estimates.size { estimates[i].from > month }
+  claim last_end_by(estimates, month) == estimates[at].end
+
+  if at < estimates.size - 1 {
+    later_estimates_are_skipped(estimates[..estimates.size - 1], at, month)
+  }
+}
+
 // The end that was expected in `month`, before any later revision.
 pub fn Life.end_as_of(self, month: Month) -> Month {
   require @start() <= month
+  claim result == @expected_end(month)
   claim if month < @end() { month < result }
   claim if month >= @end() - 1 { result == @end() }
 
-  @estimates[@estimates.partition_point(estimate => estimate.from <= month) - 1].end
+  at = @estimates.partition_point(estimate => estimate.from <= month) - 1
+  proof later_estimates_are_skipped(@estimates, at, month)
+  @estimates[at].end
 }
 
 // Makes the whole life `months` long, from the date's month on. Revise in order of date.

@@ -20,11 +20,26 @@ pub data Line {
   value_left: Amount,
 }
 
+// Whether a line is right for a year that opens with `value`. Both methods are worked out for the
+// same months. The line is on straight line if the year before was, or if that writes off more.
+spec fn is_right(asset: Asset, line: Line, value: Amount, method_so_far: Method) -> Bool {
+  from = max(asset.life.start(), line.year * 12)
+  to = min(asset.life.end(), line.year * 12 + 12)
+  declining = methods.declining_cents(value.units, asset.salvage.units, asset.rate, to - from)
+  straight = methods.straight_cents(value.units - asset.salvage.units, asset.life, from, to)
+  is_straight = line.method is :straight_line
+
+  line.months == to - from
+    and is_straight == (method_so_far is :straight_line or straight > declining)
+    and line.depreciation.units == (if is_straight { straight } else { declining })
+    and line.value_left.units == value.units - line.depreciation.units
+}
+
 // Works out a year from the value and the method that it opens with.
 fn line_for(asset: Asset, year: time.Year, value: Amount, method_so_far: Method) -> Line {
   require asset.life.first_year() <= year <= asset.life.last_year()
   require asset.salvage <= value
-  claim result.year == year
+  claim result.year == year and is_right(asset, result, value, method_so_far)
   claim asset.salvage <= result.value_left == value - result.depreciation
   claim if year == asset.life.last_year() { result.value_left == asset.salvage }
 
@@ -50,10 +65,22 @@ spec fn opening_value(asset: Asset, lines: [Line], index: Int) -> Amount {
   if 0 < index <= lines.size { lines[index - 1].value_left } else { asset.cost }
 }
 
+// The method with which the line at `index` opens.
+spec fn opening_method(lines: [Line], index: Int) -> Method {
+  if 0 < index <= lines.size { lines[index - 1].method } else { :declining_balance }
+}
+
+spec fn are_right(asset: Asset, lines: [Line]) -> Bool {
+  every i, line in lines {
+    line.year == asset.life.first_year() + i
+      and is_right(asset, line, opening_value(asset, lines, i), opening_method(lines, i))
+  }
+}
+
 // Returns a line for every year of the asset's life.
 pub fn build(asset: Asset) -> List<Line> {
   claim result.size == asset.life.last_year() - asset.life.first_year() + 1
-  claim every i, line in result { line.year == asset.life.first_year() + i }
+  claim are_right(asset, result)
 
   // The schedule ends exactly at salvage, and never dips below it.
   claim result.last() is some(last) and last.value_left == asset.salvage
@@ -70,6 +97,7 @@ pub fn build(asset: Asset) -> List<Line> {
   var lines = List<Line>(), value = asset.cost, method = Method.declining_balance
   for year in asset.life.first_year()..=asset.life.last_year() {
     invariant lines.size == year - asset.life.first_year()
+    invariant are_right(asset, lines) and method == opening_method(lines, lines.size)
     invariant value == opening_value(asset, lines, lines.size) and value >= asset.salvage
     invariant lines.sum(line => line.depreciation.units) == asset.cost.units - value.units
 
