@@ -36,6 +36,12 @@ fn month_after(start: Month, months: Int) -> Month {
 // Returns the life that begins with the whole of the date's month.
 pub fn Life.starting(date: time.Date, months: Int) -> Life {
   require months > 0
+  spec first = date.year * 12 + date.month - 1
+  claim succeeds == (first + months <= 10_000 * 12)
+  claim if succeeds { result.start() == first and result.end() == first + months }
+  claim if succeeds {
+    every month in first..first + months { result.expected_end(month) == first + months }
+  }
 
   start = month_of(date)
   Life { estimates: [Estimate { from: start, end: month_after(start, months) }] }
@@ -78,9 +84,21 @@ pub fn Life.end_as_of(self, month: Month) -> Month {
   @estimates[at].end
 }
 
-// Makes the whole life `months` long, from the date's month on. Revise in order of date.
+// Revisions have to be made in order of date.
+pub fn Life.is_in_order(self, date: time.Date) -> Bool { month_of(date) >= @latest().from }
+
+// Makes the whole life `months` long, from the date's month on.
 pub fn Life.revise(edit self, date: time.Date, months: Int) {
-  require months > 0 and month_of(date) >= @latest().from
+  require months > 0 and @is_in_order(date)
+  spec first = date.year * 12 + date.month - 1
+  spec new_end = (old @start()) + months
+  claim succeeds == (first < (old self).end() and first < new_end <= 10_000 * 12)
+  claim if fails { self == old self } else { @start() == (old self).start() and @end() == new_end }
+  claim if succeeds {
+    every month: Int {
+      @expected_end(month) == if month < first { (old self).expected_end(month) } else { new_end }
+    }
+  }
 
   from = month_of(date)
   if from >= @end() { fail Refusal.already_ended }

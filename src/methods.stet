@@ -44,6 +44,28 @@ pub spec fn straight_cents(above_salvage: Int, life: Life, from: Int, to: Int) -
   spread(above_salvage, life, from, from + 1, to)
 }
 
+// Straight line depends only on what was expected during its own months.
+pub proof fn later_months_are_ignored(cents: Int, a: Life, b: Life, from: Int, to: Int) {
+  require from < to
+  require every month in from..to { a.expected_end(month) == b.expected_end(month) }
+  claim straight_cents(cents, a, from, to) == straight_cents(cents, b, from, to)
+
+  spreads_agree(cents, a, b, from, from + 1, to)
+}
+
+proof fn spreads_agree(cents: Int, a: Life, b: Life, since: Int, month: Int, to: Int) {
+  require since < to and since < month
+  require every each in since..to { a.expected_end(each) == b.expected_end(each) }
+  claim spread(cents, a, since, month, to) == spread(cents, b, since, month, to)
+  decreases to - month
+
+  if month < to {
+    spreads_agree(cents, a, b, since, month + 1, to)
+    run = rounded(cents * (month - since), a.expected_end(since) - since)
+    spreads_agree(cents - run, a, b, month, month + 1, to)
+  }
+}
+
 // Spreads what's left above salvage evenly over the rest of the life. Where a revision moves the
 // end, the months before it keep their share of the old life, and the rest is spread afresh.
 pub fn straight_line(above_salvage: Amount, life: Life, span: Span) -> Amount {

@@ -1,4 +1,6 @@
 // Builds an asset's schedule, a year at a time.
+part earlier_years
+
 import time
 import ./life { Life }
 import ./methods
