@@ -107,8 +107,17 @@ pub fn Life.revise(edit self, date: time.Date, months: Int) {
   @estimates.push(Estimate { from, end })
 }
 
-pub fn Life.first_year(self) -> time.Year { @start() / 12 }
-pub fn Life.last_year(self) -> time.Year { (@end() - 1) / 12 }
+pub fn Life.first_year(self) -> time.Year {
+  claim result * 12 <= @start() < result * 12 + 12
+
+  @start() / 12
+}
+
+pub fn Life.last_year(self) -> time.Year {
+  claim result * 12 < @end() <= result * 12 + 12
+
+  (@end() - 1) / 12
+}
 
 pub data Span { from: Month, to: Month } where from < to <= from + 12
 

@@ -81,6 +81,9 @@ spec fn are_right(asset: Asset, lines: [Line]) -> Bool {
 
 // Returns a line for every year of the asset's life.
 pub fn build(asset: Asset) -> List<Line> {
+  claim never panics
+
+  // Each year has its line, with the right method and amount.
   claim result.size == asset.life.last_year() - asset.life.first_year() + 1
   claim are_right(asset, result)
 
