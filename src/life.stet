@@ -62,16 +62,6 @@ spec fn last_end_by(estimates: [Estimate], month: Int) -> Int {
 // The end given by the last estimate that was made in `month` or before it.
 pub spec fn Life.expected_end(self, month: Int) -> Int { last_end_by(@estimates, month) }
 
-proof fn later_estimates_are_skipped(estimates: [Estimate], at: Int, month: Int) {
-  require 0 <= at < estimates.size and estimates[at].from <= month
-  require every i in at + 1..estimates.size { estimates[i].from > month }
-  claim last_end_by(estimates, month) == estimates[at].end
-
-  if at < estimates.size - 1 {
-    later_estimates_are_skipped(estimates[..estimates.size - 1], at, month)
-  }
-}
-
 // The end that was expected in `month`, before any later revision.
 pub fn Life.end_as_of(self, month: Month) -> Month {
   require @start() <= month
@@ -80,7 +70,6 @@ pub fn Life.end_as_of(self, month: Month) -> Month {
   claim if month >= @end() - 1 { result == @end() }
 
   at = @estimates.partition_point(estimate => estimate.from <= month) - 1
-  proof later_estimates_are_skipped(@estimates, at, month)
   @estimates[at].end
 }
 

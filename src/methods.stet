@@ -76,7 +76,6 @@ pub fn straight_line(above_salvage: Amount, life: Life, span: Span) -> Amount {
 
   var left = above_salvage, since = span.from
   for month in span.from + 1..span.to {
-    invariant span.from <= since < month and left <= above_salvage
     invariant life.end_as_of(since) == life.end_as_of(month - 1)
     invariant straight_cents(above_salvage.units, life, span.from, span.to)
       == above_salvage.units - left.units + spread(left.units, life, since, month, span.to)
