@@ -25,3 +25,12 @@ awk -v header="$header" 'BEGIN {
 }' > large.csv
 "$PROGRAM" large.csv > out
 expect 'schedules that end at salvage' "$(grep -c '^2020 .* 12\.34$' out)" 50000
+
+# The largest cost over the whole calendar, with its life revised in every month.
+awk -v header="$header" 'BEGIN {
+  print header
+  print "A,0000-01-01,10000,92233720368547758.07,0.01,0.05%"
+  for (m = 0; m < 119999; m++) printf "A,%04d-%02d-01,%dm,,,\n", m / 12, m % 12 + 1, 120000 - m % 2
+}' > longest.csv
+"$PROGRAM" longest.csv > out
+expect 'the end of the longest life' "$(tail -n 1 out | awk '{ print $1, $NF }')" '9999 0.01'
