@@ -17,3 +17,18 @@
    compared over the same months.
 5. A revised life never changes earlier years.
 6. A file with a mistake in it gives no schedules, so nobody books from a partial report.
+
+## Other rules
+- Assets are printed in the file's order. A file with only a header prints nothing, and succeeds.
+- An asset that reaches salvage early still has a line, of 0.00, for each remaining year.
+- A revision can be anywhere in the file. Revisions apply in order of date, so the later of two in
+  one month wins. Two for one asset on the same day are refused, as is one before the start date.
+- Names match exactly, including case. Headings ignore case. Spaces around a cell are ignored, and
+  so are blank rows.
+- A number can't have a sign, an exponent, a currency or thousands separators. An amount has at most
+  2 decimal places and is at most 92233720368547758.07. A rate has at most 10, and may be 0% or
+  above 100%.
+- A life has to end by December 9999.
+- Mistakes are reported in rounds: the first fault in the CSV or its header, or else one for every
+  bad row, or else every revision that can't be followed.
+- Control characters in a name are shown as U+FFFD.
