@@ -1,4 +1,5 @@
 // These tests run the real main on a simulated machine.
+import system { FakeDisk, FakeEnv, FakeLog, FakeStdout }
 import server/scenarios { CommandResult, run_command, start_command }
 
 const header = "asset,date,life,cost,salvage,rate\n"
@@ -96,4 +97,21 @@ test "a reader that goes away ends the tool with 141" with scenarios {
     process.close_output()
     expect process.wait_for_exit(1m) == 141
   })
+}
+
+fn disk_with_assets() -> FakeDisk {
+  var disk = FakeDisk.new()
+  disk.files["assets.csv"] = copy assets.bytes
+  disk
+}
+
+// A scenario's output can't be made to fail, so this calls main with fakes.
+test "output that couldn't be written is reported, and the tool exits with 3"
+    with Env = FakeEnv { arguments: ["assets.csv"] },
+      Fs, Disk, FileInfo, FileControl = disk_with_assets(),
+      Stdout, Console = FakeStdout.new(),
+      Log = FakeLog.new() {
+  Stdout.flush.answer_next(:failed(:full))
+  expect main() == 3
+  expect Log.lines == [`depreciate: the output is incomplete: "standard output": the disk is full`]
 }
