@@ -57,6 +57,30 @@ test "a revised life is shown, and changes the schedule from its year on" with s
   })
 }
 
+// In 2026, straight line takes 3/42 of 11,400.00, and then 9/15 of what remains. In 2027, it takes
+// 2/6 of 4,234.28, and then 10/16 of what remains.
+test "a backdated revision leaves earlier years and other assets alone" with scenarios {
+  van = """
+    Van
+    Cost 30,000.00, salvage 3,000.00, rate 40%
+    Life of 5 years from 2024-07-15
+    Revised to 3 years in all on 2026-04-01
+    Revised to 4 years in all on 2027-03-01
+    Year  Months  Method             Depreciation  Value left
+    2024       6  declining balance      6,000.00   24,000.00
+    2025      12  declining balance      9,600.00   14,400.00
+    2026      12  straight line          7,165.72    7,234.28
+    2027      12  straight line          3,175.71    4,058.57
+    2028       6  straight line          1,058.57    3,000.00
+
+    """
+  laptop = schedules.cut_text("\n\n").1 else panic("two schedules")
+  with_tool(() => {
+    input = assets + "Van,2027-03-01,4,,,\nVan,2026-04-01,3,,,\n"
+    expect run_command("-", input) == CommandResult { stdout: "{van}\n{laptop}" }
+  })
+}
+
 test "a file with a mistake gives no schedules, even for its good rows" with scenarios {
   with_tool(() => {
     stderr = "depreciate: line 4: salvage, 2.00, is more than the cost, 1.00\n"

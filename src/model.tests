@@ -1,5 +1,7 @@
 // Compares the printed schedule with a plain model of README.md's rules. The model walks the
 // calendar a month at a time, and shares no code with the program.
+import random
+import sim
 import ./register
 import ./report
 
@@ -72,25 +74,46 @@ fn Case.life_cell(self, months: Int) -> Text {
   number_text(months / 12, ["", "25", "5", "75"][months % 12 / 3])
 }
 
-// The revisions come first and newest first, since the order of rows shouldn't matter.
-fn file_of(case: Case, revisions: [Revised]) -> Text {
-  var file = "asset,date,life,cost,salvage,rate\n"
-  for revised in reverse revisions {
-    file.add("A,{date_text(revised.month, revised.day)},{case.life_cell(revised.life)},,,\n")
+// An asset as the file has it.
+data Listed { name: Text, case: Case, revisions: List<Revised> }
+
+// A careless match would mix these up, and they aren't in alphabetical order.
+const names: List<Text> = ["van", "Van", "Van b", "Desk"]
+
+type Cases = List<Case> where 1 <= it.size <= names.size
+
+fn listed(cases: [Case]) -> List<Listed> {
+  List.filled_by(cases.size, at => {
+    Listed { name: names[at], case: cases[at], revisions: revisions_of(cases[at]) }
+  })
+}
+
+fn Listed.row(self) -> Text {
+  cost = @case.amount_cell(@case.salvage + @case.above_salvage)
+  rate = number_text(@case.percent, @case.decimals_text())
+  terms = "{@case.life_cell(@case.life)},{cost},{@case.amount_cell(@case.salvage)},{rate}%"
+  "{@name},{date_text(@case.start, @case.start_day)},{terms}\n"
+}
+
+// The assets' rows are in order, and the seed scatters the revisions anywhere among them.
+fn file_of(assets: [Listed], seed: u64) -> Text {
+  var rows = assets.map(asset => asset.row()), rng = random.new(seed)
+  for asset in assets {
+    for revised in asset.revisions {
+      cells = "{date_text(revised.month, revised.day)},{asset.case.life_cell(revised.life)}"
+      rows.insert(rng.below(rows.size + 1), "{asset.name},{cells},,,\n")
+    }
   }
 
-  amounts = "{case.amount_cell(case.salvage + case.above_salvage)},{case.amount_cell(case.salvage)}"
-  terms = "{amounts},{number_text(case.percent, case.decimals_text())}%"
-  file + "A,{date_text(case.start, case.start_day)},{case.life_cell(case.life)},{terms}\n"
+  "asset,date,life,cost,salvage,rate\n" + rows.join("")
 }
 
-// Returns the lines that are printed, without the spaces that line up the columns.
-fn printed(file: Str) -> List<Text> {
-  [entry] = register.read(file) else panic("one asset")
-  report.section(entry).lines().map(line => line.words().list().join(" "))
+// Returns the lines that are printed for each asset, without the spaces that line up the columns.
+fn printed(file: Str) -> List<List<Text>> {
+  register.read(file).map(entry => {
+    report.section(entry).lines().map(line => line.words().list().join(" "))
+  })
 }
-
-fn printed_years(file: Str) -> List<Text> { printed(file).filter(line => line.starts_with("2")) }
 
 fn grouped(number: Int) -> Text {
   if number < 1000 { "{number}" } else { "{grouped(number / 1000)},{(number % 1000).zero_pad(3)}" }
@@ -150,11 +173,12 @@ fn expected_years(case: Case, revisions: [Revised]) -> List<Text> {
   lines
 }
 
-fn expected(case: Case, revisions: [Revised]) -> List<Text> {
+fn expected(asset: Listed) -> List<Text> {
+  Listed { name, case, revisions } = asset
   rate = number_text(case.percent, trim_zeros(case.decimals_text()))
   cost = case.salvage + case.above_salvage
   var lines: List<Text> = [
-    "A",
+    name,
     "Cost {dollars(cost)}, salvage {dollars(case.salvage)}, rate {rate}%",
     "Life of {life_words(case.life)} from {date_text(case.start, case.start_day)}",
   ]
@@ -167,12 +191,28 @@ fn expected(case: Case, revisions: [Revised]) -> List<Text> {
   lines + expected_years(case, revisions)
 }
 
-fn expect_as_modeled(case: Case) {
-  revisions = revisions_of(case)
-  expect printed(file_of(case, revisions)) == expected(case, revisions)
+fn expect_as_modeled(cases: [Case], seed: u64 = 0) {
+  assets = listed(cases)
+  expect printed(file_of(assets, seed)) == assets.map(asset => expected(asset))
 }
 
-test "the printed schedule matches the model" (case: Case) { expect_as_modeled(case) }
+// The model works out each asset alone, so a revision that reached another one would show.
+test "the printed schedules match the model" (cases: Cases, seed: u64) {
+  expect_as_modeled(cases, seed)
+}
+
+test "assets that are revised on the same days each follow their own revisions" (seed: u64) {
+  cases = [6, 12, 30, 50].map(left => Case {
+    salvage: 100,
+    above_salvage: 1_000_000,
+    percent: 30,
+    start: 3,
+    life: 48,
+    changes: [Change { after: 14, left }, Change { after: 5, left }],
+  })
+
+  expect_as_modeled(cases, seed)
+}
 
 // The cost is so large that the rate's tenth decimal place moves the cents.
 test "a rate with any number of decimal places, and a life in years, match the model" {
@@ -189,15 +229,44 @@ test "a rate with any number of decimal places, and a life in years, match the m
     drops_zeros: true,
   }
 
-  expect_as_modeled(case)
+  expect_as_modeled([case])
 }
 
-test "adding a revision to the file leaves the earlier years as they were printed" (case: Case) {
-  revisions = revisions_of(case)
-  for index, revised in revisions {
-    earlier = revised.month / 12 - case.start / 12
-    before = printed_years(file_of(case, revisions[..index]))
-    expect printed_years(file_of(case, revisions))[..earlier] == before[..earlier]
+// Whether each revision comes while the life before it is still running.
+fn Listed.is_valid(self) -> Bool {
+  var end = @case.start + @case.life
+  for revised in @revisions {
+    if revised.month >= end { return false }
+    end = @case.start + revised.life
+  }
+
+  true
+}
+
+fn years_before(year: Int, lines: [Text]) -> List<Text> {
+  lines.filter(line => line.cut(' ').0.to_int() is some(shown) and shown < year)
+}
+
+// Leaves each revision out in turn, both alone and with all that follow it.
+test "adding a revision changes no earlier year and no other asset" (cases: Cases, seed: u64) {
+  assets = listed(cases)
+  after = printed(file_of(assets, seed))
+  at = Sim.below(assets.size)
+  for index, revised in assets[at].revisions {
+    for end in [index + 1, assets[at].revisions.size] {
+      var fewer = copy assets
+      fewer[at].revisions.remove_range(index, end)
+      if not fewer[at].is_valid() {
+        expect printed(file_of(fewer, seed)) fails register.BadFile { .. }
+        continue
+      }
+
+      before = printed(file_of(fewer, seed))
+      year = 2020 + revised.month / 12
+      expect years_before(year, after[at]).size == revised.month / 12 - cases[at].start / 12
+      expect years_before(year, after[at]) == years_before(year, before[at])
+      expect after[..at] == before[..at] and after[at + 1..] == before[at + 1..]
+    }
   }
 }
 
@@ -211,5 +280,5 @@ test "a few cents match the model, where rounding and ties matter most" {
     changes: [Change { after: 8, left: each(1, 30) }],
   }
 
-  expect_as_modeled(case)
+  expect_as_modeled([case])
 }

@@ -89,6 +89,13 @@ test "a revision that can't be followed is reported" {
   ]
 }
 
+test "a backdated revision that ends the life before a later one is refused" {
+  rows = "Van,2024-07-15,5,100,0,40%\nVan,2027-03-01,4,,,\n"
+  expect mistakes_in(header + rows + "Van,2026-01-01,33m,,,\n").is_empty()
+  expect mistakes_in(header + rows + "Van,2026-01-01,32m,,,\n")
+    == ["3: the asset's life ended before this month, so it can't be revised"]
+}
+
 test "a row that gives only some of the terms isn't taken for a revision" {
   row = each("Van,2025-01-01,4,100,,", "Van,2025-01-01,4,,0,", "Van,2025-01-01,4,,,50%")
   expect mistakes_in(header + "Van,2024-07-15,5,100,0,40%\n" + row).size == 1
