@@ -24,7 +24,8 @@
 - A revision can be anywhere in the file. Revisions apply in order of date, so the later of two in
   one month wins. Two for one asset on the same day are refused, as is one before the start date.
 - Names match exactly, including case. Headings ignore case. Spaces around a cell are ignored, and
-  so are blank rows.
+  so are blank rows, even above the header. Any other row needs as many cells as the header. Only
+  the columns that are ignored can share a name.
 - A number can't have a sign, an exponent, a currency or thousands separators. An amount has at most
   2 decimal places and is at most 92233720368547758.07. A rate has at most 10, and may be 0% or
   above 100%.

@@ -84,24 +84,44 @@ fn Row.revision(self) -> Revision {
   Revision { name: @name(), line: @line, date: @date(), months: @months() }
 }
 
-fn column_positions(names: [Text]) -> List<Int> {
+fn csv_mistake(line: Int, kind: csv.ErrorKind) -> Mistake {
+  Mistake { line, message: "{kind.message()}" }
+}
+
+fn column_positions(names: [Text], line: Int) -> List<Int> {
   Column.all.map(column => {
+    if names.count(name => name == column.name) > 1 { fail csv_mistake(line, :duplicate_column) }
     names.find(column.name) else {
       header = Column.all.map(each => each.name).join(",")
-      fail Mistake {
-        line: 1,
-        message: "there's no {column.name} column; the header needs {header}",
-      }
+      fail Mistake { line, message: "there's no {column.name} column; the header needs {header}" }
     }
   })
 }
 
-// Leaves out the rows of empty cells that a spreadsheet saves for a blank line.
-fn read_rows(text: Str) -> List<Row> {
-  var reader = csv.named_reader(text, ','), rows = List<Row>()
-  reader.rename_columns(name => unicode.trim(name).lower_ascii())
-  positions = column_positions(reader.names)
+// Moves to the next row that has anything in it. A spreadsheet saves a blank line as empty cells.
+fn next_filled_row(edit reader: csv.Reader) -> Bool {
   while reader.next() {
+    if reader.row.any(cell => not unicode.trim(cell).is_empty()) { return true }
+  }
+
+  false
+}
+
+// This doesn't use `csv.named_reader`, which would take a blank row for the header or for a short
+// row, and would refuse a repeated name among the columns that are ignored.
+fn read_rows(text: Str) -> List<Row> {
+  leniency = csv.Leniency { trim_around_quotes: true }
+  strict = if text.has('"') { csv.repair(text, ',', leniency) } else { text }
+  var reader = csv.reader(strict, ','), rows = List<Row>()
+  (names, header_line) = if next_filled_row(edit reader) {
+    (reader.row.map(name => unicode.trim(name).lower_ascii()), reader.line)
+  } else {
+    ([], 1)
+  }
+
+  positions = column_positions(names, header_line)
+  while next_filled_row(edit reader) {
+    if reader.row.size != names.size { fail csv_mistake(reader.line, :wrong_cell_count) }
     row = Row { line: reader.line, cells: positions.map(at => Text(unicode.trim(reader.row[at]))) }
     if row.cells.any(cell => not cell.is_empty()) { rows.push(row) }
   }
@@ -146,7 +166,7 @@ pub fn read(text: Str) -> List<Entry> {
   rows = read_rows(text) catch e {
     mistake = match e {
       Mistake(mistake) => mistake
-      csv.ParseError(error) => Mistake { line: error.line, message: "{error.kind.message()}" }
+      csv.ParseError(error) => csv_mistake(error.line, error.kind)
     }
 
     fail BadFile { mistakes: [mistake] }

@@ -29,6 +29,31 @@ test "the header needs every column" {
   expect read(header).is_empty()
 }
 
+const van_row = "Van,2024-07-15,5,100,0,40%\n"
+
+test "a blank row is ignored, however it's written and even above the header" {
+  blank = each("\n", "  \n", "\t\r\n", ",,\n", ",,,,,\n", " ,,,,,,,\n")
+  expect read(blank + header + blank + van_row + blank).map(entry => entry.line) == [4]
+  expect mistakes_in(blank + "asset,date,life,cost,rate\n")
+    == ["2: there's no salvage column; the header needs asset,date,life,cost,salvage,rate"]
+}
+
+test "spaces around a quoted cell are ignored" {
+  expect read(header + ` "Van" ,2024-07-15,5, "100",0,40%`) == read(header + van_row)
+}
+
+test "other columns are ignored even if they share a name, but a needed one can't be repeated" {
+  expect read("note,Note,asset,date,life,cost,salvage,rate\na,b," + van_row)
+    == read(header + van_row)
+  expect mistakes_in(each("cost,", " Cost,") + header + "5," + van_row)
+    == ["1: two columns have the same name"]
+}
+
+test "a row that's cut short isn't taken for a revision" {
+  expect mistakes_in(header + van_row + "Van,2025-01-01,4\n")
+    == ["3: a row has a different number of cells than the header"]
+}
+
 test "a comma in an amount doesn't shift the cells" {
   expect mistakes_in(header + "Van,2024-07-15,5,30,000,0,40%\n")
     == ["2: a row has a different number of cells than the header"]
