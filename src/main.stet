@@ -2,7 +2,8 @@
 import cli
 import io
 import system
-import ./register { Entry }
+import ./entry { Entry }
+import ./register
 import ./report
 
 // Prints a depreciation schedule for each asset in a CSV file, such as this one:

@@ -4,24 +4,8 @@ import csv
 import time
 import unicode
 import ./cells
-import ./life { Life }
+import ./entry { Entry, Mistake, Revision }
 import ./money { Amount }
-import ./schedule { Asset }
-
-pub data Revision { name: Text, line: Int, date: time.Date, months: Int }
-
-// An asset, with what the file says about it. The revisions are in order of date, and `asset` has
-// them applied.
-pub data Entry {
-  name: Text,
-  line: Int,
-  start: time.Date,
-  original_months: Int,
-  revisions: List<Revision> = [],
-  asset: Asset,
-}
-
-pub data Mistake { line: Int, message: Text }
 
 // The failure for a file that can't be used. Its mistakes are in the file's order.
 pub data BadFile { mistakes: List<Mistake> }
@@ -64,16 +48,10 @@ fn Row.entry(self) -> Entry {
   name = @name()
   start = @date()
   months = @months()
-  life = Life.starting(start, months) catch refusal { fail @mistake(refusal.message) }
   cost = @amount(:cost)
   salvage = @amount(:salvage)
   rate = cells.read_rate(@cell(:rate)) else fail @bad_cell(:rate)
-  if salvage > cost {
-    fail @mistake("salvage, {salvage}, is more than the cost, {cost}")
-  }
-
-  asset = Asset { cost, salvage, rate, life }
-  Entry { name, line: @line, start, original_months: months, asset }
+  Entry(name, @line, start, months, cost, salvage, rate)
 }
 
 fn Row.is_revision(self) -> Bool {
@@ -139,26 +117,12 @@ fn add_asset(edit entries: Map<Text, Entry>, row: Row) {
   entries[entry.name] = entry
 }
 
-fn Revision.mistake(self, message: Str) -> Mistake { Mistake { line: @line, message } }
-
 // Revisions have to be added in order of date.
 fn add_revision(edit entries: Map<Text, Entry>, revision: Revision) {
   edit entry = entries.get(revision.name)
     else fail revision.mistake("no row gives a cost, salvage and rate for \"{revision.name}\"")
 
-  if revision.date < entry.start {
-    fail revision.mistake("the revision is dated before the asset's start, {entry.start}")
-  }
-
-  if entry.revisions.last() is some(previous) and previous.date == revision.date {
-    fail revision.mistake("line {previous.line} already revises this asset on {revision.date}")
-  }
-
-  entry.asset.life.revise(revision.date, revision.months) catch refusal {
-    fail revision.mistake(refusal.message)
-  }
-
-  entry.revisions.push(revision)
+  entry.revise(revision)
 }
 
 // Returns the assets in the file's order, or fails with BadFile.

@@ -1,3 +1,6 @@
+import ./life { Life }
+import ./schedule { Asset }
+
 const header = "asset,date,life,cost,salvage,rate\n"
 
 fn mistakes_in(text: Str) -> List<Text> {

@@ -2,7 +2,7 @@
 import printf
 import unicode
 import ./money { Money }
-import ./register { Entry }
+import ./entry { Entry }
 import ./schedule
 
 fn money_text(amount: Money) -> Text { amount.text().with_commas() }
