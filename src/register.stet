@@ -20,7 +20,7 @@ table Column | expected: Str {
 }
 
 // `cells` has one for each Column, in that order.
-type Row { line: Int, cells: List<Text> }
+type Row { line: Int, cells: List<Text> } where cells.size == Column.all.size
 
 fn Row.cell(self, column: Column) -> Str { @cells[Int(column)] }
 
@@ -44,7 +44,20 @@ fn Row.amount(self, column: Column) -> Amount {
   cells.read_amount(@cell(column)) else fail @bad_cell(column)
 }
 
+// Whether an entry has the name and the figures that are written in the row.
+spec fn Row.gives_entry(self, entry: Entry) -> Bool {
+  entry.name == @cell(:asset)
+    and not entry.name.is_empty()
+    and cells.read_date(@cell(:date)) == entry.start
+    and cells.read_life(@cell(:life)) == entry.original_months
+    and cells.read_amount(@cell(:cost)) == entry.asset.cost
+    and cells.read_amount(@cell(:salvage)) == entry.asset.salvage
+    and cells.read_rate(@cell(:rate)) == entry.asset.rate
+}
+
 fn Row.entry(self) -> Entry {
+  claim if succeeds { @gives_entry(result) and result.revisions.is_empty() }
+
   name = @name()
   start = @date()
   months = @months()
@@ -55,10 +68,23 @@ fn Row.entry(self) -> Entry {
 }
 
 fn Row.is_revision(self) -> Bool {
+  claim result == (@cell(:cost) == "" and @cell(:salvage) == "" and @cell(:rate) == "")
+
   @cell(:cost).is_empty() and @cell(:salvage).is_empty() and @cell(:rate).is_empty()
 }
 
+// Whether the row is a revision, with this one's name, date and life.
+spec fn Row.gives_revision(self, revision: Revision) -> Bool {
+  @is_revision()
+    and revision.name == @cell(:asset)
+    and cells.read_date(@cell(:date)) == revision.date
+    and cells.read_life(@cell(:life)) == revision.months
+}
+
 fn Row.revision(self) -> Revision {
+  require @is_revision()
+  claim if succeeds { @gives_revision(result) }
+
   Revision { name: @name(), line: @line, date: @date(), months: @months() }
 }
 
@@ -107,6 +133,9 @@ fn read_rows(text: Str) -> List<Row> {
   rows
 }
 
+// What the rows say, before the revisions are matched to their assets.
+type Listing { entries: Map<Text, Entry>, revisions: List<Revision> }
+
 fn add_asset(edit entries: Map<Text, Entry>, row: Row) {
   entry = row.entry()
   if entries.get(entry.name) is some(first) {
@@ -117,6 +146,48 @@ fn add_asset(edit entries: Map<Text, Entry>, row: Row) {
   entries[entry.name] = entry
 }
 
+// Whether there's one entry for each row that isn't a revision, in the same order.
+spec fn are_listed(rows: [Row], entries: [Entry]) -> Bool {
+  assets = rows.filter(row => not row.is_revision())
+  entries.size == assets.size and every i, row in assets { row.gives_entry(entries[i]) }
+}
+
+spec fn are_revisions_of(rows: [Row], revisions: [Revision]) -> Bool {
+  (every revision in revisions {
+    any row in rows { row.gives_revision(revision) }
+  })
+    and every row in rows {
+      if row.is_revision() {
+        any revision in revisions { row.gives_revision(revision) }
+      }
+    }
+}
+
+// Fails with every bad row.
+fn listing_of(rows: [Row]) -> Listing {
+  claim if succeeds { are_listed(rows, result.entries.values()) }
+  claim if succeeds { are_revisions_of(rows, result.revisions) }
+  claim if succeeds {
+    every name, entry in result.entries { entry.name == name and entry.revisions.is_empty() }
+  }
+
+  var entries = Map<Text, Entry>(), revisions = List<Revision>(), mistakes = List<Mistake>()
+  for at, row in rows {
+    invariant every name, entry in entries { entry.name == name and entry.revisions.is_empty() }
+    invariant if mistakes.is_empty() { are_listed(rows[..at], entries.values()) }
+    invariant if mistakes.is_empty() { are_revisions_of(rows[..at], revisions) }
+
+    {
+      if row.is_revision() { revisions.push(row.revision()) } else { add_asset(edit entries, row) }
+    } catch mistake {
+      mistakes.push(mistake)
+    }
+  }
+
+  if not mistakes.is_empty() { fail BadFile { mistakes } }
+  Listing { entries, revisions }
+}
+
 // Revisions have to be added in order of date.
 fn add_revision(edit entries: Map<Text, Entry>, revision: Revision) {
   edit entry = entries.get(revision.name)
@@ -125,8 +196,88 @@ fn add_revision(edit entries: Map<Text, Entry>, revision: Revision) {
   entry.revise(revision)
 }
 
+// Gives each revision to the asset that it names, or fails with all that can't be followed.
+fn revised(take entries: Map<Text, Entry>, revisions: [Revision]) -> List<Entry> {
+  proved require every name, entry in entries { entry.name == name and entry.revisions.is_empty() }
+  spec unrevised = (old entries).values()
+  claim if succeeds {
+    result.size == unrevised.size
+      and every i, entry in result { entry.has_same_terms(unrevised[i]) }
+  }
+
+  claim if succeeds {
+    every entry in result {
+      every revision in entry.revisions { revisions.has(revision) }
+    }
+  }
+
+  claim if succeeds {
+    every revision in revisions {
+      any entry in result { entry.revisions.has(revision) }
+    }
+  }
+
+  var mistakes = List<Mistake>()
+  by_date = revisions.sorted_by(revision => revision.date)
+  for at, revision in by_date {
+    invariant entries.size == unrevised.size
+    invariant every i, entry in entries.values() { entry.has_same_terms(unrevised[i]) }
+    invariant every name, entry in entries {
+      entry.name == name and every done in entry.revisions { by_date[..at].has(done) }
+    }
+
+    invariant if mistakes.is_empty() {
+      every done in by_date[..at] {
+        entries.get(done.name) is some(entry) and entry.revisions.has(done)
+      }
+    }
+
+    add_revision(edit entries, revision) catch mistake { mistakes.push(mistake) }
+  }
+
+  if not mistakes.is_empty() {
+    fail BadFile { mistakes: mistakes.sorted_by(each => each.line) }
+  }
+
+  entries.values()
+}
+
+// Whether the entries say all that the rows say, and nothing else. An entry can only hold a
+// revision that has its name.
+spec fn are_entries_of(rows: [Row], entries: [Entry]) -> Bool {
+  are_listed(rows, entries)
+    and (every j in 0..entries.size {
+      every i in 0..j { entries[i].name != entries[j].name }
+    })
+    and (every entry in entries {
+      every revision in entry.revisions {
+        any row in rows { row.gives_revision(revision) }
+      }
+    })
+    and every row in rows {
+      if row.is_revision() {
+        any entry in entries {
+          any revision in entry.revisions { row.gives_revision(revision) }
+        }
+      }
+    }
+}
+
+// Bad rows are reported first and alone, or the revisions of an asset with a bad row would be
+// reported as having no asset.
+fn entries_of(rows: [Row]) -> List<Entry> {
+  claim if succeeds { are_entries_of(rows, result) }
+
+  Listing { entries, revisions } = take listing_of(rows)
+  revised(entries, revisions)
+}
+
 // Returns the assets in the file's order, or fails with BadFile.
 pub fn read(text: Str) -> List<Entry> {
+  claim if succeeds {
+    read_rows(text) returns rows and are_entries_of(rows, result)
+  }
+
   rows = read_rows(text) catch e {
     mistake = match e {
       Mistake(mistake) => mistake
@@ -136,25 +287,5 @@ pub fn read(text: Str) -> List<Entry> {
     fail BadFile { mistakes: [mistake] }
   }
 
-  var entries = Map<Text, Entry>(), revisions = List<Revision>(), mistakes = List<Mistake>()
-  for row in rows {
-    {
-      if row.is_revision() { revisions.push(row.revision()) } else { add_asset(edit entries, row) }
-    } catch mistake {
-      mistakes.push(mistake)
-    }
-  }
-
-  // Stop here, or the revisions of an asset with a bad row would be reported as having no asset.
-  if not mistakes.is_empty() { fail BadFile { mistakes } }
-
-  for revision in revisions.sorted_by(revision => revision.date) {
-    add_revision(edit entries, revision) catch mistake { mistakes.push(mistake) }
-  }
-
-  if not mistakes.is_empty() {
-    fail BadFile { mistakes: mistakes.sorted_by(each => each.line) }
-  }
-
-  entries.values()
+  entries_of(rows)
 }
