@@ -20,6 +20,42 @@ pub fn revision_keeps_earlier_years(asset: Asset, date: time.Date, months: Int) 
   )
 }
 
+pub spec fn lines_before(year: Int, lines: [Line]) -> [Line] {
+  lines.filter(line => line.year < year)
+}
+
+// What's expected of a life from `year` on has no effect on the lines before it.
+pub proof fn later_years_are_ignored(a: Asset, b: Asset, year: Int) {
+  require a.cost == b.cost and a.salvage == b.salvage and a.rate == b.rate
+  require a.life.start() == b.life.start() and year <= 10_000
+  require every month in a.life.start()..year * 12 {
+    a.life.expected_end(month) == b.life.expected_end(month)
+  }
+
+  claim lines_before(year, build(a)) == lines_before(year, build(b))
+
+  a_lines = build(a)
+  b_lines = build(b)
+  count = max(0, min(year - a.life.first_year(), a_lines.size))
+  if count > 0 {
+    prove a.life.end_as_of(year * 12 - 1) == b.life.end_as_of(year * 12 - 1)
+    prove min(a.life.end(), year * 12) == min(b.life.end(), year * 12)
+    first_lines_agree(a, b, a_lines, b_lines, count)
+  }
+
+  first_lines_are_before(year, a_lines, count)
+  first_lines_are_before(year, b_lines, count)
+}
+
+proof fn first_lines_are_before(year: Int, lines: [Line], count: Int) {
+  require 0 <= count <= lines.size and every i, line in lines { (line.year < year) == (i < count) }
+  claim lines_before(year, lines) == lines[..count]
+
+  filter_all(lines[..count], line => line.year < year)
+  filter_none(lines[count..], line => line.year < year)
+  filter_join(lines[..count], lines[count..], line => line.year < year)
+}
+
 // Two assets that expect the same ends throughout their first `count` years have the same lines
 // for those years.
 proof fn first_lines_agree(a: Asset, b: Asset, a_lines: [Line], b_lines: [Line], count: Int) {
@@ -27,8 +63,10 @@ proof fn first_lines_agree(a: Asset, b: Asset, a_lines: [Line], b_lines: [Line],
   require a.life.start() == b.life.start()
   require are_right(a, a_lines) and are_right(b, b_lines)
   require 0 <= count <= min(a_lines.size, b_lines.size)
-  require (a.life.first_year() + count) * 12 <= min(a.life.end(), b.life.end())
-  require every month in 0..(a.life.first_year() + count) * 12 {
+  require a.life.first_year() + count - 1 <= a.life.last_year()
+  require a.life.end() == b.life.end()
+    or (a.life.first_year() + count) * 12 <= min(a.life.end(), b.life.end())
+  require every month in a.life.start()..(a.life.first_year() + count) * 12 {
     a.life.expected_end(month) == b.life.expected_end(month)
   }
 
@@ -40,6 +78,7 @@ proof fn first_lines_agree(a: Asset, b: Asset, a_lines: [Line], b_lines: [Line],
     year = a.life.first_year() + count - 1
     cents = opening_value(a, a_lines, count - 1).units - a.salvage.units
     from = max(a.life.start(), year * 12)
-    methods.later_months_are_ignored(cents, a.life, b.life, from, year * 12 + 12)
+    to = min(a.life.end(), year * 12 + 12)
+    methods.later_months_are_ignored(cents, a.life, b.life, from, to)
   }
 }

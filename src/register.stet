@@ -1,5 +1,7 @@
 // Reads the file of assets, which is CSV with a header row. A row that has no cost, salvage or rate
 // revises the life of the asset that it names.
+part revision_proofs
+
 import csv
 import time
 import unicode
@@ -20,7 +22,7 @@ table Column | expected: Str {
 }
 
 // `cells` has one for each Column, in that order.
-type Row { line: Int, cells: List<Text> } where cells.size == Column.all.size
+pub type Row { line: Int, cells: List<Text> } where cells.size == Column.all.size
 
 fn Row.cell(self, column: Column) -> Str { @cells[Int(column)] }
 
