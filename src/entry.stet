@@ -35,6 +35,7 @@ pub type Entry {
   // It holds no other asset's revision, none from before its start, and no two from one day.
   claim every revision in @revisions { revision.name == @name and @start <= revision.date }
   claim are_in_order(@revisions)
+  claim @asset.life.is_in_order(@revisions.last()?.date else @start)
 
   // In every month, the life is the one that the latest revision so far gives.
   claim @asset.life.start() == month_of(@start)

@@ -1,4 +1,6 @@
 // The command. It checks the whole file before it prints any schedule.
+must only panic explicitly
+
 import cli
 import io
 import system
@@ -30,6 +32,13 @@ fn complain(exit_code: u8, message: Str) -> u8 {
 }
 
 fn print_schedules(entries: [Entry]) {
+  // Every asset's section is printed once and in order, with a blank line between them.
+  claim if succeeds {
+    io.printed() == range_list(0, entries.size).flat_map(index => {
+      (if index > 0 { "\n".bytes } else { "".bytes }) + report.section(entries[index]).bytes
+    })
+  }
+
   io.with_stdout(
     print => for index, entry in entries {
       if index > 0 { print("\n") }
@@ -39,6 +48,22 @@ fn print_schedules(entries: [Entry]) {
 }
 
 fn main() -> u8 {
+  // Nothing but the help is printed until the whole file has been accepted.
+  claim never uses Stdout except [print_schedules, cli.read, cli.report]
+  claim before print_schedules(entries) {
+    last register.read returned accepted and accepted == entries
+  }
+
+  claim print_schedules.calls.size <= 1
+
+  // The exit code says what happened.
+  claim if register.read failed { result == 1 }
+  claim if register.read returned _ {
+    result == if print_schedules returned _ { 0 } else { 3 }
+  }
+
+  claim if result == 0 { print_schedules returned _ or cli.report called }
+
   options = cli.read<Options>("depreciate") catch e { return cli.report(e) }
   input = io.reader_or_stdin(options.file.path()).read_all() catch e {
     return complain(exit_unreadable, "{e}")

@@ -190,8 +190,11 @@ fn listing_of(rows: [Row]) -> Listing {
   Listing { entries, revisions }
 }
 
-// Revisions have to be added in order of date.
 fn add_revision(edit entries: Map<Text, Entry>, revision: Revision) {
+  proved require every name, entry in entries {
+    entry.name == name and every earlier in entry.revisions { earlier.date <= revision.date }
+  }
+
   edit entry = entries.get(revision.name)
     else fail revision.mistake("no row gives a cost, salvage and rate for \"{revision.name}\"")
 
