@@ -39,6 +39,8 @@ pub proof fn later_years_are_ignored(a: Asset, b: Asset, year: Int) {
   count = max(0, min(year - a.life.first_year(), a_lines.size))
   if count > 0 {
     prove a.life.end_as_of(year * 12 - 1) == b.life.end_as_of(year * 12 - 1)
+
+    // So either both lives reach `year`, or they end in the same month.
     prove min(a.life.end(), year * 12) == min(b.life.end(), year * 12)
     first_lines_agree(a, b, a_lines, b_lines, count)
   }
@@ -51,9 +53,7 @@ proof fn first_lines_are_before(year: Int, lines: [Line], count: Int) {
   require 0 <= count <= lines.size and every i, line in lines { (line.year < year) == (i < count) }
   claim lines_before(year, lines) == lines[..count]
 
-  filter_all(lines[..count], line => line.year < year)
   filter_none(lines[count..], line => line.year < year)
-  filter_join(lines[..count], lines[count..], line => line.year < year)
 }
 
 // Two assets that expect the same ends throughout their first `count` years have the same lines

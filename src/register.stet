@@ -175,7 +175,6 @@ fn listing_of(rows: [Row]) -> Listing {
 
   var entries = Map<Text, Entry>(), revisions = List<Revision>(), mistakes = List<Mistake>()
   for at, row in rows {
-    invariant every name, entry in entries { entry.name == name and entry.revisions.is_empty() }
     invariant if mistakes.is_empty() { are_listed(rows[..at], entries.values()) }
     invariant if mistakes.is_empty() { are_revisions_of(rows[..at], revisions) }
 
@@ -225,8 +224,6 @@ fn revised(take entries: Map<Text, Entry>, revisions: [Revision]) -> List<Entry>
   var mistakes = List<Mistake>()
   by_date = revisions.sorted_by(revision => revision.date)
   for at, revision in by_date {
-    invariant entries.size == unrevised.size
-    invariant every i, entry in entries.values() { entry.has_same_terms(unrevised[i]) }
     invariant every name, entry in entries {
       entry.name == name and every done in entry.revisions { by_date[..at].has(done) }
     }

@@ -38,6 +38,7 @@ pub proof fn revision_changes_only_its_own_later_years(
     build(now.asset) == build(was.asset)
   }
 
+  // The two agree until this year, which for another asset is past the end of the calendar.
   until = if now.name == revision.name { year } else { 10_000 }
   terms_carry_over(before, was_entries, was, after, now_entries, now)
   prove every each in was.revisions { has_revision(now.revisions, each) } by {
@@ -48,6 +49,7 @@ pub proof fn revision_changes_only_its_own_later_years(
   prove every each in now.revisions {
     if each.date.year < until { has_revision(was.revisions, each) }
   } by {
+    // Such a revision isn't the added one, so its row is in the first file too.
     row = after.first_where(row => row.gives_revision(each)) else never
     revision_is_held(before, was_entries, was, row, each)
   }
@@ -59,10 +61,6 @@ pub proof fn revision_changes_only_its_own_later_years(
   }
 
   later_years_are_ignored(now.asset, was.asset, until)
-  if now.name != revision.name {
-    filter_all(build(now.asset), line => line.year < until)
-    filter_all(build(was.asset), line => line.year < until)
-  }
 }
 
 // An asset has the same terms in a file that has all of another file's rows.
@@ -83,10 +81,8 @@ proof fn terms_carry_over(
   row = rows.filter(row => not row.is_revision())[at]
   prove rows.has(row) and row.gives_entry(was)
   same = more_rows.first_where(each => each.cells == row.cells) else never
-  prove same.gives_entry(was) and not same.is_revision()
   same_at = more_rows.filter(each => not each.is_revision()).find(same) else never
   prove same.gives_entry(more_entries[same_at])
-  prove more_entries[same_at] == now
 }
 
 // Whether one of the revisions has this one's date and life, on any line.
