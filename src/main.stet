@@ -1,5 +1,5 @@
 // The command. It checks the whole file before it prints any schedule.
-must only panic explicitly
+must not panic
 
 import cli
 import io
