@@ -265,15 +265,6 @@ spec fn are_entries_of(rows: [Row], entries: [Entry]) -> Bool {
     }
 }
 
-// Bad rows are reported first and alone, or the revisions of an asset with a bad row would be
-// reported as having no asset.
-fn entries_of(rows: [Row]) -> List<Entry> {
-  claim if succeeds { are_entries_of(rows, result) }
-
-  Listing { entries, revisions } = take listing_of(rows)
-  revised(entries, revisions)
-}
-
 // Returns the assets in the file's order, or fails with BadFile.
 pub fn read(text: Str) -> List<Entry> {
   claim if succeeds {
@@ -289,5 +280,8 @@ pub fn read(text: Str) -> List<Entry> {
     fail BadFile { mistakes: [mistake] }
   }
 
-  entries_of(rows)
+  // Bad rows are reported first and alone, or the revisions of an asset with a bad row would be
+  // reported as having no asset.
+  Listing { entries, revisions } = take listing_of(rows)
+  revised(entries, revisions)
 }
