@@ -56,6 +56,18 @@ fn main() -> u8 {
 
   claim print_schedules.calls.size <= 1
 
+  // The text that's checked is all that was read, and 1 means that something is wrong with it.
+  claim before register.read(text) {
+    last io.Reader.read_all returned input and input == text.bytes
+  }
+
+  claim after io.Reader.read_all(_, _) returned _ { register.read called or result == 1 }
+  claim if result == 1 {
+    register.read failed
+      or (last io.Reader.read_all returned input and input.utf8() is none)
+      or cli.report called
+  }
+
   // The exit code says what happened.
   claim if register.read failed { result == 1 }
   claim if register.read returned _ {
