@@ -15,7 +15,8 @@
 3. The books add up: each year's value left is the year before's less its depreciation.
 4. The switch comes in the first year that straight line writes off more, with both methods
    compared over the same months.
-5. A revised life never changes earlier years.
+5. A revised life never changes earlier years or another asset, even if it's dated before a revision
+   that's already in the file.
 6. A file with a mistake in it gives no schedules, so nobody books from a partial report.
 
 ## Other rules
@@ -23,12 +24,13 @@
 - An asset that reaches salvage early still has a line, of 0.00, for each remaining year.
 - A revision can be anywhere in the file. Revisions apply in order of date, so the later of two in
   one month wins. Two for one asset on the same day are refused, as is one before the start date.
+- If a revision ends the life before a later revision's month, it's the later one that's reported.
 - Names match exactly, including case. Headings ignore case. Spaces around a cell are ignored, and
   so are blank rows, even above the header. Any other row needs as many cells as the header. Only
   the columns that are ignored can share a name.
 - A number can't have a sign, an exponent, a currency or thousands separators. An amount has at most
-  2 decimal places and is at most 92233720368547758.07. A rate has at most 10, and may be 0% or
-  above 100%.
+  2 decimal places and is at most 92233720368547758.07. A rate has at most 10, not counting zeros
+  at its end, and can be anything from 0% to 922337203.6854775807%.
 - A life has to end by December 9999.
 - Mistakes are reported in rounds: the first fault in the CSV or its header, or else one for every
   bad row, or else every revision that can't be followed.

@@ -24,7 +24,7 @@ Build it with `stet build`, which writes tmp/main. Save this as assets.csv:
 
 If the file has mistakes, it prints no schedules, says what's wrong and on which lines, and exits
 with 1. It exits with 2 for a wrong command line or a file that can't be read, and with 3 if the
-output couldn't be written.
+schedules couldn't all be written. A closed pipe, as with `| head`, ends it quietly with 141.
 
 ## The file
 It's UTF-8 CSV, separated by commas. The columns can be in any order, and others are ignored.
@@ -55,17 +55,41 @@ revisions. Each one's month has to be within both the life until then and the ne
   left, so later years absorb the difference, and the last takes exactly what's above salvage.
 
 ## What's proved
-For every asset and every set of revisions that's accepted:
+**Schedules.** For every asset and every set of revisions that's accepted:
 - The schedule has one line for each year of the life. It ends exactly at salvage, never dips below
   it and never goes up.
 - Each value left is the one before less that year's depreciation, and the depreciation adds up to
   cost less salvage.
 - Each year's months, method and amount follow "How it counts", so the switch comes in the first
   year that straight line writes off more over the same months.
-- Adding a revision after those already made leaves every earlier year's line the same.
-- Working out a schedule can't overflow or panic.
+
+**Files.** These proofs start from the file's rows, once they've been split into cells. For every
+file that's accepted:
+- Each asset's row gives one asset, in the file's order, with a name of its own and the date, life,
+  cost, salvage and rate that are written there. Dates and the digits of numbers are read by Stet's
+  library, whose own proofs are relied on.
+- Every revision goes to the asset that it names, and to no other. In each month, an asset's life is
+  the one from its latest revision so far, by date and not by its place in the file.
+- If the file is still accepted with one more revision, that asset's lines for the years before the
+  revision's stay the same, and so does every other asset's whole schedule. That holds whether it's
+  dated before, between or after the other revisions, and however the rows are ordered.
+
+**The command.**
+- No schedule is printed until the whole file has been accepted. Then each asset's section is printed
+  once, in order.
+- It exits with 1 if the file is refused. Once the file is accepted, it exits with 3 if printing
+  reports a failure, and otherwise with 0.
+- Nothing can overflow or panic, whatever is in the file. It can still run out of memory, since it
+  holds the whole file.
 
 ## What's only tested
-Reading the file, matching revisions to assets and putting them in order, refusing a file with
-mistakes, and printing the figures. Printed schedules are compared with a separate plain model on
-generated files, and with worked examples.
+- Splitting the CSV into rows and cells: finding the columns, and leaving out spaces and blank rows.
+- That a file with no mistakes is accepted. The rules for accepting one asset or one revision are
+  proved, but not that a whole file gets through.
+- The text of a section: its heading, its figures and its columns.
+- The words and line numbers of messages, exit codes 2 and 141, and that a full disk is reported.
+
+Printed schedules are compared with worked examples, and with a separate plain model on generated
+files. Those have up to four assets with their revisions scattered among them, rates with up to ten
+decimal places, and lives in years or months. Scripts in test/ run the built program on a large
+file, the longest life and a full disk.
