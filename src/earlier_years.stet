@@ -52,8 +52,6 @@ pub proof fn later_years_are_ignored(a: Asset, b: Asset, year: Int) {
 proof fn first_lines_are_before(year: Int, lines: [Line], count: Int) {
   require 0 <= count <= lines.size and every i, line in lines { (line.year < year) == (i < count) }
   claim lines_before(year, lines) == lines[..count]
-
-  filter_none(lines[count..], line => line.year < year)
 }
 
 // Two assets that expect the same ends throughout their first `count` years have the same lines

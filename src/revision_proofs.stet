@@ -49,8 +49,9 @@ pub proof fn revision_changes_only_its_own_later_years(
   prove every each in now.revisions {
     if each.date.year < until { has_revision(was.revisions, each) }
   } by {
-    // Such a revision isn't the added one, so its row is in the first file too.
     row = after.first_where(row => row.gives_revision(each)) else never
+
+    // Such a revision isn't the added one, so its row is in the first file too.
     revision_is_held(before, was_entries, was, row, each)
   }
 
