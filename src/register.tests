@@ -52,6 +52,11 @@ test "other columns are ignored even if they share a name, but a needed one can'
     == ["1: two columns have the same name"]
 }
 
+test "a quote that isn't closed is reported, and doesn't swallow the rows after it" {
+  row = "Desk,2024-07-15,5,100,0," + each(`"40%`, ` "40%`) + "\n"
+  expect mistakes_in(header + row + van_row) == ["2: a quote isn't closed"]
+}
+
 test "a row that's cut short isn't taken for a revision" {
   expect mistakes_in(header + van_row + "Van,2025-01-01,4\n")
     == ["3: a row has a different number of cells than the header"]
