@@ -57,6 +57,37 @@ test "a quote that isn't closed is reported, and doesn't swallow the rows after 
   expect mistakes_in(header + row + van_row) == ["2: a quote isn't closed"]
 }
 
+const noted_header = "asset,date,life,cost,salvage,rate,note\n"
+const run_together = "a stray quote joins this row to a later one; take the quote out"
+
+test "ditto marks don't hide the asset between them" {
+  rows = """
+    Van,2024-07-15,5,30000,3000,40%,bought new
+    Desk,2024-07-15,5,800,0,40%,"
+    Press,2024-07-15,5,9000,0,40%,"
+    """
+  expect mistakes_in(noted_header + rows) == ["3: {run_together}"]
+}
+
+test "a quote that an inch mark closes doesn't hide a revision or an asset" {
+  rows = each(
+    `Van,2024-07-15,5,100,0,40%, "old` + "\n" + `Van,2025-01-01,2,,,,cracked 27"`,
+    `"Van, blue",2024-07-15,5,100,0,40%,"old` + "\n" + `TV,2025-01-01,2,900,0,40%,27"`,
+    `"Van, blue,2024-07-15,5,100,0,40%,` + "\n" + `TV 27",2025-01-01,2,900,0,40%,`,
+  )
+
+  expect mistakes_in(noted_header + rows) == ["2: {run_together}"]
+}
+
+test "a stray quote in the header doesn't hide the first asset" {
+  file = """
+    asset,date,life,cost,salvage,rate,"note
+    TV,2025-01-01,2,900,0,40%,27"
+    Van,2024-07-15,5,100,0,40%,
+    """
+  expect mistakes_in(file) == ["1: {run_together}"]
+}
+
 test "a row that's cut short isn't taken for a revision" {
   expect mistakes_in(header + van_row + "Van,2025-01-01,4\n")
     == ["3: a row has a different number of cells than the header"]
