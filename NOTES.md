@@ -28,6 +28,9 @@
 - Names match exactly, including case. Headings ignore case. Spaces around a cell are ignored, and
   so are blank rows, even above the header. Any other row needs as many cells as the header. Only
   the columns that are ignored can share a name.
+- A quoted cell can have line breaks, unless it seems to hide a row, as two ditto marks (`"`) would.
+  The file is refused if such a cell has a date between commas or line breaks, and two or more of
+  its row's lines each have the commas for a whole row.
 - A number can't have a sign, an exponent, a currency or thousands separators. An amount has at most
   2 decimal places and is at most 92233720368547758.07. A rate has at most 10, not counting zeros
   at its end, and can be anything from 0% to 922337203.6854775807%.

@@ -83,7 +83,8 @@ file that's accepted:
   holds the whole file.
 
 ## What's only tested
-- Splitting the CSV into rows and cells: finding the columns, and leaving out spaces and blank rows.
+- Splitting the CSV into rows and cells: finding the columns, leaving out spaces and blank rows, and
+  refusing stray quotes that would hide a row.
 - That a file with no mistakes is accepted. The rules for accepting one asset or one revision are
   proved, but not that a whole file gets through.
 - The text of a section: its heading, its figures and its columns.
@@ -91,5 +92,5 @@ file that's accepted:
 
 Printed schedules are compared with worked examples, and with a separate plain model on generated
 files. Those have up to four assets with their revisions scattered among them, rates with up to ten
-decimal places, and lives in years or months. Scripts in test/ run the built program on a large
-file, the longest life and a full disk.
+decimal places, and lives in years or months. Other generated files have stray quotes in their
+rows. Scripts in test/ run the built program on a large file, the longest life and a full disk.

@@ -104,9 +104,27 @@ fn column_positions(names: [Text], line: Int) -> List<Int> {
   })
 }
 
+fn has_date(line: Str) -> Bool {
+  line.split(',').any(part => cells.read_date(unicode.trim(part)) is not none)
+}
+
+// Two stray quotes, such as ditto marks, make valid CSV with whole rows hidden inside one cell.
+// That differs from a note of several lines in that the cell has a row's date in it, and more than
+// one line has the commas for a whole row.
+fn is_run_together(row: [Text]) -> Bool {
+  row.any(cell => cell.has('\n') and cell.lines().any(line => has_date(line)))
+    and row.join(",").lines().count(line => line.count(",") >= row.size - 1) > 1
+}
+
 // Moves to the next row that has anything in it. A spreadsheet saves a blank line as empty cells.
 fn next_filled_row(edit reader: csv.Reader) -> Bool {
   while reader.next() {
+    if is_run_together(reader.row) {
+      message =
+        "a quoted cell seems to hide a row; remove the stray quote, or put the cell on one line"
+      fail Mistake { line: reader.line, message }
+    }
+
     if reader.row.any(cell => not unicode.trim(cell).is_empty()) { return true }
   }
 

@@ -58,7 +58,9 @@ test "a quote that isn't closed is reported, and doesn't swallow the rows after 
 }
 
 const noted_header = "asset,date,life,cost,salvage,rate,note\n"
-const run_together = "a stray quote joins this row to a later one; take the quote out"
+
+const run_together =
+  "a quoted cell seems to hide a row; remove the stray quote, or put the cell on one line"
 
 test "ditto marks don't hide the asset between them" {
   rows = """
@@ -86,6 +88,12 @@ test "a stray quote in the header doesn't hide the first asset" {
     Van,2024-07-15,5,100,0,40%,
     """
   expect mistakes_in(file) == ["1: {run_together}"]
+}
+
+test "a note that can't be told from a hidden row is refused, unless it's on one line" {
+  row = "Van,2024-07-15,5,100,0,40%,\"replaces\nCart,2019-01-01,5,50,0,40%,sold\""
+  expect mistakes_in(noted_header + row) == ["2: {run_together}"]
+  expect mistakes_in(noted_header + row.replace("\n", " ")).is_empty()
 }
 
 test "a row that's cut short isn't taken for a revision" {
