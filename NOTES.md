@@ -8,6 +8,11 @@
 - **What if a revised life is already over on its date?** Honoring it would change earlier months,
   and writing off the rest at once could hide a slip, so the file is refused.
 - **Which year is meant?** The calendar year. There's no setting for another fiscal year.
+- **May a cell have line breaks?** Yes, since spreadsheets write them in notes. So stray quotes are
+  found by the rule below, which can miss a hidden row that's also short of cells or has a bad date.
+  Refusing every line break would close that gap, and would refuse such notes.
+- **Is a row a mistake if only its ignored columns are filled?** It's skipped with no message, as a
+  comment or a subtotal. So is an asset whose whole line was pasted into one such cell.
 
 ## Rules that must always hold
 1. Every schedule ends exactly at salvage value, to the cent, in the year that the life ends.
@@ -28,6 +33,7 @@
 - Names match exactly, including case. Headings ignore case. Spaces around a cell are ignored, and
   so are blank rows, even above the header. Any other row needs as many cells as the header. Only
   the columns that are ignored can share a name.
+- Only plain spaces and tabs can be outside a cell's quotes. Lines end in LF or CR LF, not CR alone.
 - A quoted cell can have line breaks, unless it seems to hide a row, as two ditto marks (`"`) would.
   The file is refused if such a cell has a date between commas or line breaks, and two or more of
   its row's lines each have the commas for a whole row.
