@@ -2,11 +2,33 @@
 part earlier_years
 
 import time
-import ./life { Life }
+import ./life { Life, Month, Span }
 import ./methods
 import ./money { Amount, Rate }
 
-pub data Asset { cost: Amount, salvage: Amount, rate: Rate, life: Life } where salvage <= cost
+// A disposal is kept apart from the life, which straight line still spreads over in full.
+pub data Asset {
+  cost: Amount,
+  salvage: Amount,
+  rate: Rate,
+  life: Life,
+  disposal_month: Month? = none,
+} where salvage <= cost
+
+// The first month that's out of service: the end of the life, or a disposal's month if it's sooner.
+pub fn Asset.service_end(self) -> Month {
+  if @disposal_month is some(month) { min(month, @life.end()) } else { @life.end() }
+}
+
+// How many years have a month in service.
+fn Asset.years_in_service(self) -> Int {
+  claim result >= 0
+  claim every year in @life.first_year()..=10_000 {
+    (year < @life.first_year() + result) == (max(@life.start(), year * 12) < @service_end())
+  }
+
+  if @service_end() <= @life.start() { 0 } else { @service_end().ceil_div(12) - @life.first_year() }
+}
 
 pub table Method    | title: Str {
   declining_balance | "declining balance"
@@ -26,7 +48,8 @@ pub data Line {
 // same months. The line is on straight line if the year before was, or if that writes off more.
 spec fn is_right(asset: Asset, line: Line, value: Amount, method_so_far: Method) -> Bool {
   from = max(asset.life.start(), line.year * 12)
-  to = min(asset.life.end(), line.year * 12 + 12)
+  life_to = min(asset.life.end(), line.year * 12 + 12)
+  to = if asset.disposal_month is some(month) { min(month, life_to) } else { life_to }
   declining = methods.declining_cents(value.units, asset.salvage.units, asset.rate, to - from)
   straight = methods.straight_cents(value.units - asset.salvage.units, asset.life, from, to)
   is_straight = line.method is :straight_line
@@ -39,17 +62,20 @@ spec fn is_right(asset: Asset, line: Line, value: Amount, method_so_far: Method)
 
 // Works out a year from the value and the method that it opens with.
 fn line_for(asset: Asset, year: time.Year, value: Amount, method_so_far: Method) -> Line {
-  require asset.life.first_year() <= year <= asset.life.last_year()
+  require asset.life.first_year() <= year < asset.life.first_year() + asset.years_in_service()
   require asset.salvage <= value
   claim result.year == year and is_right(asset, result, value, method_so_far)
   claim asset.salvage <= result.value_left == value - result.depreciation
-  claim if year == asset.life.last_year() { result.value_left == asset.salvage }
+  claim if year == asset.life.last_year() and asset.service_end() == asset.life.end() {
+    result.value_left == asset.salvage
+  }
 
-  span = asset.life.span_in(year)
+  in_life = asset.life.span_in(year)
+  span = Span { from: in_life.from, to: min(in_life.to, asset.service_end()) }
   declining = methods.declining_balance(value, asset.salvage, asset.rate, span)
   straight = methods.straight_line(value - asset.salvage, asset.life, span)
 
-  // The last year needs no adjustment. Straight line then takes all that's above salvage, so
+  // The life's last year needs no adjustment. Straight line then takes all that's above salvage, so
   // whichever method is used writes off exactly that.
   is_straight = method_so_far is :straight_line or straight > declining
   depreciation = if is_straight { straight } else { declining }
@@ -79,16 +105,18 @@ spec fn are_right(asset: Asset, lines: [Line]) -> Bool {
   }
 }
 
-// Returns a line for every year of the asset's life.
+// Returns a line for every year in which the asset is in service.
 pub fn build(asset: Asset) -> List<Line> {
   claim never panics
 
   // Each year has its line, with the right method and amount.
-  claim result.size == asset.life.last_year() - asset.life.first_year() + 1
+  claim result.size == asset.years_in_service()
   claim are_right(asset, result)
 
-  // The schedule ends exactly at salvage, and never dips below it.
-  claim result.last() is some(last) and last.value_left == asset.salvage
+  // The schedule ends exactly at salvage, unless a disposal takes away months of the life. It never
+  // dips below salvage.
+  claim (asset.disposal_month is some(month) and month < asset.life.end())
+    or (result.last() is some(last) and last.value_left == asset.salvage)
   claim every line in result { line.value_left >= asset.salvage }
 
   // The books add up, year by year and in total.
@@ -97,10 +125,11 @@ pub fn build(asset: Asset) -> List<Line> {
       and line.value_left == opening_value(asset, result, i) - line.depreciation
   }
 
-  claim result.sum(line => line.depreciation.units) == asset.cost.units - asset.salvage.units
+  claim result.sum(line => line.depreciation.units)
+    == asset.cost.units - opening_value(asset, result, result.size).units
 
   var lines = List<Line>(), value = asset.cost, method = Method.declining_balance
-  for year in asset.life.first_year()..=asset.life.last_year() {
+  for year in asset.life.first_year()..asset.life.first_year() + asset.years_in_service() {
     invariant lines.size == year - asset.life.first_year()
     invariant are_right(asset, lines) and method == opening_method(lines, lines.size)
     invariant value == opening_value(asset, lines, lines.size) and value >= asset.salvage

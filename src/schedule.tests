@@ -1,4 +1,5 @@
 import ./helpers { date }
+import ./life { month_of }
 import ./money { Money }
 
 fn asset(cost: Amount, salvage: Amount, rate: Rate, start: Str, months: Int) -> Asset {
@@ -87,4 +88,37 @@ test "a life that's cut to its revision's month writes off the rest then" {
 test "a revision to the same life doesn't move a cent" (cost: Amount, rate: Rate) {
   original = asset(cost, 0, rate, "2024-02-01", 37)
   expect build(revised(original, "2025-06-01", 37)) == build(original)
+}
+
+fn disposed(original: Asset, on: Str) -> Asset {
+  Asset { ..original, disposal_month: month_of(date(on)) }
+}
+
+test "depreciation stops with the month before a disposal's, whatever the day" {
+  van = disposed(asset(30_000, 3000, 40, "2024-07-15", 60), each("2026-10-01", "2026-10-31"))
+  expect build(van).map(line => line.months) == [6, 12, 9]
+  expect write_offs(van) == "6000.00 9600.00 4320.00"
+}
+
+test "a year with no months in service has no line" {
+  saw = asset(1000, 0, 50, each("2024-01-01", "2024-03-05"), 48)
+  expect build(disposed(saw, "2025-01-31")).map(line => line.year) == [2024]
+  expect build(Asset { ..saw, disposal_month: saw.life.start() }).is_empty()
+}
+
+test "a disposal doesn't shorten the life that straight line spreads over" {
+  expect write_offs(disposed(asset(120, 0, 0, "2025-01-01", 12), "2025-12-31")) == "110.00*"
+}
+
+// Over the whole of 2025, the shorter life has straight line write off 6,000.00. Before December,
+// it would only take 11/48 of that.
+test "a year that's cut short compares both methods over its months in service" {
+  press = revised(asset(10_000, 0, 40, "2024-01-01", 60), "2025-12-01", 24)
+  expect write_offs(press) == "4000.00 6000.00*"
+  expect write_offs(disposed(press, "2025-12-02")) == "4000.00 2200.00"
+}
+
+test "a disposal after the life has ended changes nothing" {
+  drill = asset(500, 50, 20, "2023-03-01", 18)
+  expect build(disposed(drill, each("2024-09-01", "2025-06-01", "9999-12-31"))) == build(drill)
 }
