@@ -16,6 +16,10 @@ import ./report
 //
 // A life is in years (5, 2.5) or months (40m). A row with no cost, salvage or rate revises the
 // asset's whole life, counted from its start, from that date on.
+//
+// To record that an asset was sold or scrapped, add a proceeds column, and a row with only the
+// asset, the date and the proceeds (0 if scrapped). Depreciation stops with the month before, and
+// the gain or loss is shown under the schedule.
 data Options {
   file: cli.FileOrDash,  // the assets, or - for standard input
 }

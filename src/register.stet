@@ -1,12 +1,12 @@
 // Reads the file of assets, which is CSV with a header row. A row that has no cost, salvage or rate
-// revises the life of the asset that it names.
+// revises the life of the asset that it names, or disposes of it.
 part revision_proofs
 
 import csv
 import time
 import unicode
 import ./cells
-import ./entry { Entry, Mistake, Revision }
+import ./entry { Disposal, Entry, Mistake, Revision }
 import ./money { Amount }
 
 // The failure for a file that can't be used. Its mistakes are in the file's order.
@@ -19,9 +19,12 @@ table Column | expected: Str {
   cost       | "an amount such as 1200 or 1200.50"
   salvage    | "an amount such as 0 or 150.50"
   rate       | "a percentage such as 40% or 33.33%"
+  proceeds   | "an amount such as 900.50, or 0 if it was scrapped"
 }
 
-// `cells` has one for each Column, in that order.
+fn Column.is_required(self) -> Bool { self is not :proceeds }
+
+// `cells` has one for each Column, in that order. It's empty for a column that the file leaves out.
 pub type Row { line: Int, cells: List<Text> } where cells.size == Column.all.size
 
 fn Row.cell(self, column: Column) -> Str { @cells[Int(column)] }
@@ -46,6 +49,29 @@ fn Row.amount(self, column: Column) -> Amount {
   cells.read_amount(@cell(column)) else fail @bad_cell(column)
 }
 
+type Kind = asset | revision | disposal
+
+fn Row.kind(self) -> Kind {
+  claim (result is not :asset)
+    == (@cell(:cost) == "" and @cell(:salvage) == "" and @cell(:rate) == "")
+  claim (result is :disposal)
+    == (result is not :asset and @cell(:life) == "" and @cell(:proceeds) != "")
+
+  if not (@cell(:cost).is_empty() and @cell(:salvage).is_empty() and @cell(:rate).is_empty()) {
+    return :asset
+  }
+
+  if @cell(:life).is_empty() and not @cell(:proceeds).is_empty() { :disposal } else { :revision }
+}
+
+fn Row.refuse_proceeds(self) {
+  if not @cell(:proceeds).is_empty() {
+    fail @mistake(
+      "only a disposal has proceeds, and its row leaves life, cost, salvage and rate empty"
+    )
+  }
+}
+
 // Whether an entry has the name and the figures that are written in the row.
 spec fn Row.gives_entry(self, entry: Entry) -> Bool {
   entry.name == @cell(:asset)
@@ -55,11 +81,15 @@ spec fn Row.gives_entry(self, entry: Entry) -> Bool {
     and cells.read_amount(@cell(:cost)) == entry.asset.cost
     and cells.read_amount(@cell(:salvage)) == entry.asset.salvage
     and cells.read_rate(@cell(:rate)) == entry.asset.rate
+    and @cell(:proceeds) == ""
 }
 
 fn Row.entry(self) -> Entry {
-  claim if succeeds { @gives_entry(result) and result.revisions.is_empty() }
+  claim if succeeds {
+    @gives_entry(result) and result.revisions.is_empty() and result.disposal is none
+  }
 
+  @refuse_proceeds()
   name = @name()
   start = @date()
   months = @months()
@@ -69,38 +99,52 @@ fn Row.entry(self) -> Entry {
   Entry(name, @line, start, months, cost, salvage, rate)
 }
 
-fn Row.is_revision(self) -> Bool {
-  claim result == (@cell(:cost) == "" and @cell(:salvage) == "" and @cell(:rate) == "")
-
-  @cell(:cost).is_empty() and @cell(:salvage).is_empty() and @cell(:rate).is_empty()
-}
-
 // Whether the row is a revision, with this one's name, date and life.
 spec fn Row.gives_revision(self, revision: Revision) -> Bool {
-  @is_revision()
+  @kind() is :revision
     and revision.name == @cell(:asset)
     and cells.read_date(@cell(:date)) == revision.date
     and cells.read_life(@cell(:life)) == revision.months
+    and @cell(:proceeds) == ""
 }
 
 fn Row.revision(self) -> Revision {
-  require @is_revision()
+  require @kind() is :revision
   claim if succeeds { @gives_revision(result) }
 
+  @refuse_proceeds()
   Revision { name: @name(), line: @line, date: @date(), months: @months() }
+}
+
+// Whether the row is a disposal, with this one's name, date and proceeds.
+spec fn Row.gives_disposal(self, disposal: Disposal) -> Bool {
+  @kind() is :disposal
+    and disposal.name == @cell(:asset)
+    and cells.read_date(@cell(:date)) == disposal.date
+    and cells.read_amount(@cell(:proceeds)) == disposal.proceeds
+}
+
+fn Row.disposal(self) -> Disposal {
+  require @kind() is :disposal
+  claim if succeeds { @gives_disposal(result) }
+
+  Disposal { name: @name(), line: @line, date: @date(), proceeds: @amount(:proceeds) }
 }
 
 fn csv_mistake(line: Int, kind: csv.ErrorKind) -> Mistake {
   Mistake { line, message: "{kind.message()}" }
 }
 
-fn column_positions(names: [Text], line: Int) -> List<Int> {
+fn column_positions(names: [Text], line: Int) -> List<Int?> {
   Column.all.map(column => {
     if names.count(name => name == column.name) > 1 { fail csv_mistake(line, :duplicate_column) }
-    names.find(column.name) else {
-      header = Column.all.map(each => each.name).join(",")
+    position = names.find(column.name)
+    if position is none and column.is_required() {
+      header = Column.all.filter(each => each.is_required()).map(each => each.name).join(",")
       fail Mistake { line, message: "there's no {column.name} column; the header needs {header}" }
     }
+
+    position
   })
 }
 
@@ -146,15 +190,21 @@ fn read_rows(text: Str) -> List<Row> {
   positions = column_positions(names, header_line)
   while next_filled_row(edit reader) {
     if reader.row.size != names.size { fail csv_mistake(reader.line, :wrong_cell_count) }
-    row = Row { line: reader.line, cells: positions.map(at => Text(unicode.trim(reader.row[at]))) }
+    row = Row {
+      line: reader.line,
+      cells: positions.map(position => {
+        Text(if position is some(at) { unicode.trim(reader.row[at]) } else { "" })
+      }),
+    }
+
     if row.cells.any(cell => not cell.is_empty()) { rows.push(row) }
   }
 
   rows
 }
 
-// What the rows say, before the revisions are matched to their assets.
-type Listing { entries: Map<Text, Entry>, revisions: List<Revision> }
+// What the rows say, before the revisions and disposals are matched to their assets.
+type Listing { entries: Map<Text, Entry>, revisions: List<Revision>, disposals: List<Disposal> }
 
 fn add_asset(edit entries: Map<Text, Entry>, row: Row) {
   entry = row.entry()
@@ -166,9 +216,9 @@ fn add_asset(edit entries: Map<Text, Entry>, row: Row) {
   entries[entry.name] = entry
 }
 
-// Whether there's one entry for each row that isn't a revision, in the same order.
+// Whether there's one entry for each asset's row, in the same order.
 spec fn are_listed(rows: [Row], entries: [Entry]) -> Bool {
-  assets = rows.filter(row => not row.is_revision())
+  assets = rows.filter(row => row.kind() is :asset)
   entries.size == assets.size and every i, row in assets { row.gives_entry(entries[i]) }
 }
 
@@ -177,8 +227,19 @@ spec fn are_revisions_of(rows: [Row], revisions: [Revision]) -> Bool {
     any row in rows { row.gives_revision(revision) }
   })
     and every row in rows {
-      if row.is_revision() {
+      if row.kind() is :revision {
         any revision in revisions { row.gives_revision(revision) }
+      }
+    }
+}
+
+spec fn are_disposals_of(rows: [Row], disposals: [Disposal]) -> Bool {
+  (every disposal in disposals {
+    any row in rows { row.gives_disposal(disposal) }
+  })
+    and every row in rows {
+      if row.kind() is :disposal {
+        any disposal in disposals { row.gives_disposal(disposal) }
       }
     }
 }
@@ -187,24 +248,87 @@ spec fn are_revisions_of(rows: [Row], revisions: [Revision]) -> Bool {
 fn listing_of(rows: [Row]) -> Listing {
   claim if succeeds { are_listed(rows, result.entries.values()) }
   claim if succeeds { are_revisions_of(rows, result.revisions) }
+  claim if succeeds { are_disposals_of(rows, result.disposals) }
   claim if succeeds {
-    every name, entry in result.entries { entry.name == name and entry.revisions.is_empty() }
+    every name, entry in result.entries {
+      entry.name == name and entry.revisions.is_empty() and entry.disposal is none
+    }
   }
 
-  var entries = Map<Text, Entry>(), revisions = List<Revision>(), mistakes = List<Mistake>()
+  var entries = Map<Text, Entry>(), revisions = List<Revision>(), disposals = List<Disposal>()
+  var mistakes = List<Mistake>()
   for at, row in rows {
     invariant if mistakes.is_empty() { are_listed(rows[..at], entries.values()) }
     invariant if mistakes.is_empty() { are_revisions_of(rows[..at], revisions) }
+    invariant if mistakes.is_empty() { are_disposals_of(rows[..at], disposals) }
 
     {
-      if row.is_revision() { revisions.push(row.revision()) } else { add_asset(edit entries, row) }
+      match row.kind() {
+        :asset => add_asset(edit entries, row)
+        :revision => revisions.push(row.revision())
+        :disposal => disposals.push(row.disposal())
+      }
     } catch mistake {
       mistakes.push(mistake)
     }
   }
 
   if not mistakes.is_empty() { fail BadFile { mistakes } }
-  Listing { entries, revisions }
+  Listing { entries, revisions, disposals }
+}
+
+fn no_such_asset(name: Str) -> Text { "no row gives a cost, salvage and rate for \"{name}\"" }
+
+fn add_disposal(edit entries: Map<Text, Entry>, disposal: Disposal) {
+  proved require every name, entry in entries { entry.name == name and entry.revisions.is_empty() }
+
+  edit entry = entries.get(disposal.name) else fail disposal.mistake(no_such_asset(disposal.name))
+  entry.dispose(disposal)
+}
+
+// Whether the same assets are in the same order, with the same figures.
+spec fn have_same_terms(now: [Entry], was: [Entry]) -> Bool {
+  now.size == was.size and every i, entry in now { entry.has_same_terms(was[i]) }
+}
+
+// Gives each disposal to the asset that it names, and returns all that can't be followed.
+fn add_disposals(edit entries: Map<Text, Entry>, disposals: [Disposal]) -> List<Mistake> {
+  proved require every name, entry in entries {
+    entry.name == name and entry.revisions.is_empty() and entry.disposal is none
+  }
+
+  claim have_same_terms(entries.values(), (old entries).values())
+  claim every name, entry in entries {
+    entry.name == name
+      and entry.revisions.is_empty()
+      and if entry.disposal is some(disposal) { disposals.has(disposal) }
+  }
+
+  claim if result.is_empty() {
+    every disposal in disposals {
+      any entry in entries.values() { entry.disposal == disposal }
+    }
+  }
+
+  var mistakes = List<Mistake>()
+  by_date = disposals.sorted_by(disposal => disposal.date)
+  for at, disposal in by_date {
+    invariant every name, entry in entries {
+      entry.name == name
+        and entry.revisions.is_empty()
+        and if entry.disposal is some(done) { by_date[..at].has(done) }
+    }
+
+    invariant if mistakes.is_empty() {
+      every done in by_date[..at] {
+        entries.get(done.name) is some(entry) and entry.disposal == done
+      }
+    }
+
+    add_disposal(edit entries, disposal) catch mistake { mistakes.push(mistake) }
+  }
+
+  mistakes
 }
 
 fn add_revision(edit entries: Map<Text, Entry>, revision: Revision) {
@@ -212,30 +336,23 @@ fn add_revision(edit entries: Map<Text, Entry>, revision: Revision) {
     entry.name == name and every earlier in entry.revisions { earlier.date <= revision.date }
   }
 
-  edit entry = entries.get(revision.name)
-    else fail revision.mistake("no row gives a cost, salvage and rate for \"{revision.name}\"")
-
+  edit entry = entries.get(revision.name) else fail revision.mistake(no_such_asset(revision.name))
   entry.revise(revision)
 }
 
-// Gives each revision to the asset that it names, or fails with all that can't be followed.
-fn revised(take entries: Map<Text, Entry>, revisions: [Revision]) -> List<Entry> {
+// Gives each revision to the asset that it names, and returns all that can't be followed.
+fn add_revisions(edit entries: Map<Text, Entry>, revisions: [Revision]) -> List<Mistake> {
   proved require every name, entry in entries { entry.name == name and entry.revisions.is_empty() }
   spec unrevised = (old entries).values()
-  claim if succeeds {
-    result.size == unrevised.size
-      and every i, entry in result { entry.has_same_terms(unrevised[i]) }
+  claim have_same_terms(entries.values(), unrevised)
+  claim every i, entry in entries.values() { entry.disposal == unrevised[i].disposal }
+  claim every name, entry in entries {
+    entry.name == name and every revision in entry.revisions { revisions.has(revision) }
   }
 
-  claim if succeeds {
-    every entry in result {
-      every revision in entry.revisions { revisions.has(revision) }
-    }
-  }
-
-  claim if succeeds {
+  claim if result.is_empty() {
     every revision in revisions {
-      any entry in result { entry.revisions.has(revision) }
+      any entry in entries.values() { entry.revisions.has(revision) }
     }
   }
 
@@ -255,15 +372,11 @@ fn revised(take entries: Map<Text, Entry>, revisions: [Revision]) -> List<Entry>
     add_revision(edit entries, revision) catch mistake { mistakes.push(mistake) }
   }
 
-  if not mistakes.is_empty() {
-    fail BadFile { mistakes: mistakes.sorted_by(each => each.line) }
-  }
-
-  entries.values()
+  mistakes
 }
 
 // Whether the entries say all that the rows say, and nothing else. An entry can only hold a
-// revision that has its name.
+// revision or a disposal that has its name.
 spec fn are_entries_of(rows: [Row], entries: [Entry]) -> Bool {
   are_listed(rows, entries)
     and (every j in 0..entries.size {
@@ -274,10 +387,22 @@ spec fn are_entries_of(rows: [Row], entries: [Entry]) -> Bool {
         any row in rows { row.gives_revision(revision) }
       }
     })
-    and every row in rows {
-      if row.is_revision() {
+    and (every entry in entries {
+      if entry.disposal is some(disposal) {
+        any row in rows { row.gives_disposal(disposal) }
+      }
+    })
+    and (every row in rows {
+      if row.kind() is :revision {
         any entry in entries {
           any revision in entry.revisions { row.gives_revision(revision) }
+        }
+      }
+    })
+    and every row in rows {
+      if row.kind() is :disposal {
+        any entry in entries {
+          entry.disposal is some(disposal) and row.gives_disposal(disposal)
         }
       }
     }
@@ -300,6 +425,12 @@ pub fn read(text: Str) -> List<Entry> {
 
   // Bad rows are reported first and alone, or the revisions of an asset with a bad row would be
   // reported as having no asset.
-  Listing { entries, revisions } = take listing_of(rows)
-  revised(entries, revisions)
+  var listing = listing_of(rows)
+  var mistakes = add_disposals(edit listing.entries, listing.disposals)
+  mistakes += add_revisions(edit listing.entries, listing.revisions)
+  if not mistakes.is_empty() {
+    fail BadFile { mistakes: mistakes.sorted_by(each => each.line) }
+  }
+
+  listing.entries.values()
 }

@@ -177,3 +177,62 @@ test "a bad asset's revisions aren't blamed for it" {
   expect mistakes_in(header + "Van,2024-07-15,5,1,2,40%\nVan,2025-01-01,4,,,\n")
     == ["2: salvage, 2.00, is more than the cost, 1.00"]
 }
+
+const proceeds_header = "asset,date,life,cost,salvage,rate,proceeds\n"
+const kept_van = "Van,2024-07-15,5,100,0,40%,\n"
+
+test "a file can have one proceeds column, or none" {
+  expect read(proceeds_header + kept_van) == read(header + van_row)
+  expect mistakes_in("Proceeds," + proceeds_header) == ["1: two columns have the same name"]
+}
+
+test "proceeds belong only on a row with an asset, a date and nothing else" {
+  row = each(
+    "Desk,2024-07-15,5,30000,3000,40%,9000",
+    "Desk,2024-07-15,5,30000,3000,40%,0",
+    "Van,2025-01-01,4,,,,50",
+    "Van,2025-01-01,,100,,,50",
+    "Van,2025-01-01,,,0,,50",
+    "Van,2025-01-01,,,,40%,50",
+  )
+
+  expect mistakes_in(proceeds_header + kept_van + row)
+    == ["3: only a disposal has proceeds, and its row leaves life, cost, salvage and rate empty"]
+}
+
+test "every bad disposal's row is reported" {
+  rows = """
+    ,,,,,,50
+    Van,,,,,,50
+    Van,2025-01-01,,,,,-50
+    Van,2025-01-01,,,,,
+    """
+  expect mistakes_in(proceeds_header + kept_van + rows) == [
+    "3: asset is empty, but should be a name",
+    "4: date is empty, but should be a date such as 2024-07-01",
+    `5: proceeds is "-50", but should be an amount such as 900.50, or 0 if it was scrapped`,
+    "6: life is empty, but should be whole months above 0, written as 5 or 2.5 (years) or 40m",
+  ]
+}
+
+test "disposals that can't be followed are reported along with such revisions" {
+  rows = """
+    Van,2026-10-20,6,,,,
+    van,2026-01-01,,,,,50
+    Van,2027-01-01,,,,,50
+    Van,2024-07-14,,,,,50
+    Van,2026-10-20,,,,,50
+    Van,2026-10-20,,,,,50
+    Van,2026-10-19,6,,,,
+    Van,2026-10-21,6,,,,
+    """
+  late = "the revision isn't dated before the asset's disposal, 2026-10-20, on line 7"
+  expect mistakes_in(proceeds_header + kept_van + rows) == [
+    "3: {late}",
+    `4: no row gives a cost, salvage and rate for "van"`,
+    "5: line 7 already disposes of this asset, on 2026-10-20",
+    "6: the disposal is dated before the asset's start, 2024-07-15",
+    "8: line 7 already disposes of this asset, on 2026-10-20",
+    "10: {late}",
+  ]
+}

@@ -1,8 +1,8 @@
 // Lays out a schedule for a person to read.
 import printf
 import unicode
-import ./money { Money }
-import ./entry { Entry }
+import ./money { Amount, Money }
+import ./entry { Disposal, Entry }
 import ./schedule
 
 fn money_text(amount: Money) -> Text { amount.text().with_commas() }
@@ -28,10 +28,24 @@ fn heading(entry: Entry) -> Text {
   text
 }
 
-// Returns the asset's terms, and then a table with a row for each year.
+fn disposal_text(disposal: Disposal, value_left: Amount) -> Text {
+  gain = disposal.gain(value_left)
+  outcome: Text = if gain > 0 {
+    "a gain of {money_text(gain)}"
+  } else if gain < 0 {
+    "a loss of {money_text(-gain)}"
+  } else {
+    "no gain or loss"
+  }
+
+  "Disposed of on {disposal.date} for {money_text(disposal.proceeds)}, {outcome}\n"
+}
+
+// Returns the asset's terms, a table with a row for each year, and then any disposal.
 pub fn section(entry: Entry) -> Text {
   var rows: List<List<Text>> = [["Year", "Months", "Method", "Depreciation", "Value left"]]
-  for line in schedule.build(entry.asset) {
+  lines = schedule.build(entry.asset)
+  for line in lines {
     rows.push([
       line.year.zero_pad(4),
       "{line.months}",
@@ -41,5 +55,10 @@ pub fn section(entry: Entry) -> Text {
     ])
   }
 
-  heading(entry) + unicode.format_table(rows, [:left, :right, :left, :right, :right])
+  var text = heading(entry) + unicode.format_table(rows, [:left, :right, :left, :right, :right])
+  if entry.disposal is some(disposal) {
+    text.add(disposal_text(disposal, schedule.value_after(entry.asset, lines)))
+  }
+
+  text
 }

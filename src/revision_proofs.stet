@@ -79,10 +79,10 @@ proof fn terms_carry_over(
   claim now.has_same_terms(was)
 
   at = entries.find(was) else never
-  row = rows.filter(row => not row.is_revision())[at]
+  row = rows.filter(row => row.kind() is :asset)[at]
   prove rows.has(row) and row.gives_entry(was)
   same = more_rows.first_where(each => each.cells == row.cells) else never
-  same_at = more_rows.filter(each => not each.is_revision()).find(same) else never
+  same_at = more_rows.filter(each => each.kind() is :asset).find(same) else never
   prove same.gives_entry(more_entries[same_at])
 }
 

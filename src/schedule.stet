@@ -98,6 +98,11 @@ spec fn opening_method(lines: [Line], index: Int) -> Method {
   if 0 < index <= lines.size { lines[index - 1].method } else { :declining_balance }
 }
 
+// The value that's left after these lines of the asset's schedule.
+pub fn value_after(asset: Asset, lines: [Line]) -> Amount {
+  lines.last()?.value_left else asset.cost
+}
+
 spec fn are_right(asset: Asset, lines: [Line]) -> Bool {
   every i, line in lines {
     line.year == asset.life.first_year() + i
