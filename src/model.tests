@@ -17,6 +17,9 @@ type Decimals = List<Digit> where it.size <= 10
 // A revision comes `after` months after the one before it, and leaves `left` months of life.
 data Change { after: MonthIndex, left: Months, day: EarlyDay = 1 }
 
+// A disposal comes `after` months after the start or the last revision, which may be past the life.
+data Sale { after: MonthIndex, day: EarlyDay = 1, proceeds: Cents }
+
 // One asset. Its rate is `percent`, a point and `decimals`.
 data Case {
   salvage: Cents,
@@ -27,6 +30,7 @@ data Case {
   start_day: EarlyDay = 1,
   life: Months,
   changes: List<Change> = [],
+  sale: Sale? = none,
   prefers_years: Bool = false,  // Its rows give a life in years wherever that's exact.
   drops_zeros: Bool = false,    // Its row has 12.5 for 12.50, and 12 for 12.00.
 }
@@ -48,6 +52,20 @@ fn revisions_of(case: Case) -> List<Revised> {
   }
 
   revisions
+}
+
+data Disposed { month: Int, day: Int, proceeds: Int }
+
+fn disposal_of(case: Case, revisions: [Revised]) -> Disposed? {
+  sale = try case.sale
+  (month, free_day) = if revisions.last() is some(last) {
+    (last.month, last.day + 1)
+  } else {
+    (case.start, case.start_day)
+  }
+
+  day = if sale.after == 0 { free_day } else { sale.day }
+  Disposed { month: month + sale.after, day, proceeds: sale.proceeds }
 }
 
 fn date_text(month: Int, day: Int) -> Text {
@@ -75,7 +93,7 @@ fn Case.life_cell(self, months: Int) -> Text {
 }
 
 // An asset as the file has it.
-data Listed { name: Text, case: Case, revisions: List<Revised> }
+data Listed { name: Text, case: Case, revisions: List<Revised>, disposal: Disposed? }
 
 // A careless match would mix these up, and they aren't in alphabetical order.
 const names: List<Text> = ["van", "Van", "Van b", "Desk"]
@@ -84,7 +102,13 @@ type Cases = List<Case> where 1 <= it.size <= names.size
 
 fn listed(cases: [Case]) -> List<Listed> {
   List.filled_by(cases.size, at => {
-    Listed { name: names[at], case: cases[at], revisions: revisions_of(cases[at]) }
+    revisions = revisions_of(cases[at])
+    Listed {
+      name: names[at],
+      case: cases[at],
+      revisions,
+      disposal: disposal_of(cases[at], revisions),
+    }
   })
 }
 
@@ -92,20 +116,29 @@ fn Listed.row(self) -> Text {
   cost = @case.amount_cell(@case.salvage + @case.above_salvage)
   rate = number_text(@case.percent, @case.decimals_text())
   terms = "{@case.life_cell(@case.life)},{cost},{@case.amount_cell(@case.salvage)},{rate}%"
-  "{@name},{date_text(@case.start, @case.start_day)},{terms}\n"
+  "{@name},{date_text(@case.start, @case.start_day)},{terms}"
 }
 
-// The assets' rows are in order, and the seed scatters the revisions anywhere among them.
+// The assets' rows are in order, and the seed scatters the other rows anywhere among them.
+// There's a proceeds column only if it's needed.
 fn file_of(assets: [Listed], seed: u64) -> Text {
-  var rows = assets.map(asset => asset.row()), rng = random.new(seed)
+  has_proceeds = assets.any(asset => asset.disposal is not none)
+  (last_heading, last_cell) = if has_proceeds { (",proceeds", ",") } else { ("", "") }
+  var rows = assets.map(asset => "{asset.row()}{last_cell}\n"), rng = random.new(seed)
   for asset in assets {
     for revised in asset.revisions {
       cells = "{date_text(revised.month, revised.day)},{asset.case.life_cell(revised.life)}"
-      rows.insert(rng.below(rows.size + 1), "{asset.name},{cells},,,\n")
+      rows.insert(rng.below(rows.size + 1), "{asset.name},{cells},,,{last_cell}\n")
+    }
+
+    if asset.disposal is some(disposed) {
+      cells =
+        "{date_text(disposed.month, disposed.day)},,,,,{asset.case.amount_cell(disposed.proceeds)}"
+      rows.insert(rng.below(rows.size + 1), "{asset.name},{cells}\n")
     }
   }
 
-  "asset,date,life,cost,salvage,rate\n" + rows.join("")
+  "asset,date,life,cost,salvage,rate{last_heading}\n" + rows.join("")
 }
 
 // Returns the lines that are printed for each asset, without the spaces that line up the columns.
@@ -140,14 +173,24 @@ fn Case.at_rate(self, value: Int, months: Int) -> i128 {
   nearest(numerator * value * months, denominator * 12)
 }
 
-fn expected_years(case: Case, revisions: [Revised]) -> List<Text> {
-  var lines = List<Text>(), value = case.salvage + case.above_salvage, has_switched = false
+fn Listed.cost(self) -> Int { @case.salvage + @case.above_salvage }
+
+fn Listed.is_gone_in(self, month: Int) -> Bool {
+  @disposal is some(disposed) and disposed.month <= month
+}
+
+// One year of a schedule, in cents.
+data Worked { year: Int, months: Int, method: Text, amount: Int, value: Int }
+
+fn expected_years(asset: Listed) -> List<Worked> {
+  Listed { case, revisions, .. } = asset
+  var years = List<Worked>(), value = asset.cost(), has_switched = false
   var month: Int = case.start, end = case.start + case.life
-  while month < end {
+  while month < end and not asset.is_gone_in(month) {
     // For each month of this year in service, the end that's expected then.
     year = month / 12
     var ends = List<(Int, Int)>()
-    while month / 12 == year and month < end {
+    while month / 12 == year and month < end and not asset.is_gone_in(month) {
       for revised in revisions {
         if revised.month == month { end = case.start + revised.life }
       }
@@ -167,16 +210,21 @@ fn expected_years(case: Case, revisions: [Revised]) -> List<Text> {
     amount = if has_switched { straight } else { declining }
     value -= amount
     method = if has_switched { "straight line" } else { "declining balance" }
-    lines.push("{2020 + year} {ends.size} {method} {dollars(amount)} {dollars(value)}")
+    years.push(Worked { year: 2020 + year, months: ends.size, method, amount, value })
   }
 
-  lines
+  years
+}
+
+fn outcome(gain: Int) -> Text {
+  if gain == 0 { return "no gain or loss" }
+  if gain > 0 { "a gain of {dollars(gain)}" } else { "a loss of {dollars(-gain)}" }
 }
 
 fn expected(asset: Listed) -> List<Text> {
-  Listed { name, case, revisions } = asset
+  Listed { name, case, revisions, disposal } = asset
   rate = number_text(case.percent, trim_zeros(case.decimals_text()))
-  cost = case.salvage + case.above_salvage
+  cost = asset.cost()
   var lines: List<Text> = [
     name,
     "Cost {dollars(cost)}, salvage {dollars(case.salvage)}, rate {rate}%",
@@ -188,7 +236,17 @@ fn expected(asset: Listed) -> List<Text> {
   }
 
   lines.push("Year Months Method Depreciation Value left")
-  lines + expected_years(case, revisions)
+  years = expected_years(asset)
+  for Worked { year, months, method, amount, value } in years {
+    lines.push("{year} {months} {method} {dollars(amount)} {dollars(value)}")
+  }
+
+  if disposal is some(Disposed { month, day, proceeds }) {
+    gain = proceeds - (cost - years.sum(year => year.amount))
+    lines.push("Disposed of on {date_text(month, day)} for {dollars(proceeds)}, {outcome(gain)}")
+  }
+
+  lines
 }
 
 fn expect_as_modeled(cases: [Case], seed: u64 = 0) {
@@ -268,6 +326,34 @@ test "adding a revision changes no earlier year and no other asset" (cases: Case
       expect after[..at] == before[..at] and after[at + 1..] == before[at + 1..]
     }
   }
+}
+
+test "adding a disposal changes no earlier year and no other asset" (cases: Cases, seed: u64) {
+  assets = listed(cases)
+  after = printed(file_of(assets, seed))
+  for at, asset in assets {
+    disposed = asset.disposal else continue
+    var fewer = copy assets
+    fewer[at].disposal = none
+    before = printed(file_of(fewer, seed))
+    year = 2020 + disposed.month / 12
+    expect years_before(year, after[at]) == years_before(year, before[at])
+    expect after[..at] == before[..at] and after[at + 1..] == before[at + 1..]
+  }
+}
+
+test "a disposal in any month of a revised life, or after it, matches the model" {
+  case = Case {
+    salvage: 5000,
+    above_salvage: 1_000_001,
+    percent: each(0, 45),
+    start: each(0, 11),
+    life: 30,
+    changes: each([], [Change { after: 14, left: 3 }], [Change { after: 14, left: 25 }]),
+    sale: Sale { after: each(0..=32), proceeds: 5000 },
+  }
+
+  expect_as_modeled([case])
 }
 
 test "a few cents match the model, where rounding and ties matter most" {
