@@ -1,0 +1,125 @@
+// Closes a year: what happened in it to each asset, and to the two accounts that hold them all.
+import time
+import ./entry { Entry }
+import ./money { Money }
+import ./schedule
+
+// How a value on the books moved in a year. One asset's is in Money. A total is in cents, as an
+// i128, since it can be more than Money holds.
+pub data Figures<T> {
+  opening: T,
+  added: T,
+  depreciation: T,
+  disposed: T,
+  closing: T,
+  proceeds: T,
+  gain: T,
+}
+
+pub data Account<T> { opening: T, added: T, disposed: T, closing: T }
+
+// One asset's year, with its share of each account.
+pub data Row {
+  name: Text,
+  figures: Figures<Money>,
+  cost: Account<Money>,
+  accumulated: Account<Money>,
+}
+
+pub data Books {
+  year: time.Year,
+  rows: List<Row>,
+  total: Figures<i128>,
+  cost: Account<i128>,
+  accumulated: Account<i128>,
+}
+
+// An asset stays on the books after its life has ended, until it's disposed of.
+fn is_on_books(entry: Entry, year: time.Year) -> Bool {
+  is_gone = entry.disposal is some(disposal) and disposal.date.year < year
+  entry.start.year <= year and not is_gone
+}
+
+fn row_for(entry: Entry, year: time.Year) -> Row {
+  require is_on_books(entry, year)
+
+  asset = entry.asset
+  lines = schedule.build(asset)
+  age = year - entry.start.year
+  value_before = schedule.value_after(asset, lines.first_items(age))
+  value_left = schedule.value_after(asset, lines.first_items(age + 1))
+  depreciation = lines.get(age)?.depreciation else 0
+
+  // The year as it would be with no disposal.
+  (opening, added, opening_cost): (Money, Money, Money) = if age == 0 {
+    (0, asset.cost, 0)
+  } else {
+    (value_before, 0, asset.cost)
+  }
+
+  var row = Row {
+    name: entry.name,
+    figures: Figures {
+      opening,
+      added,
+      depreciation,
+      closing: value_left,
+      disposed: 0,
+      proceeds: 0,
+      gain: 0,
+    },
+    cost: Account { opening: opening_cost, added, disposed: 0, closing: asset.cost },
+    accumulated: Account {
+      opening: asset.cost - value_before,
+      added: depreciation,
+      disposed: 0,
+      closing: asset.cost - value_left,
+    },
+  }
+
+  // A disposal takes out all that the year would have closed with.
+  if entry.disposal is some(disposal) and disposal.date.year == year {
+    row.figures.disposed = replace(edit row.figures.closing, 0)
+    row.cost.disposed = replace(edit row.cost.closing, 0)
+    row.accumulated.disposed = replace(edit row.accumulated.closing, 0)
+    row.figures.proceeds = disposal.proceeds
+    row.figures.gain = disposal.gain(value_left)
+  }
+
+  row
+}
+
+fn total_of(rows: [Row], amount: fn(Row) -> Money) -> i128 {
+  rows.sum(row => i128(amount(row).units))
+}
+
+fn account_of(rows: [Row], share: fn(Row) -> Account<Money>) -> Account<i128> {
+  Account {
+    opening: total_of(rows, row => share(row).opening),
+    added: total_of(rows, row => share(row).added),
+    disposed: total_of(rows, row => share(row).disposed),
+    closing: total_of(rows, row => share(row).closing),
+  }
+}
+
+// Returns a row for each asset that's on the books in `year`, in the same order, and their totals.
+pub fn close(entries: [Entry], year: time.Year) -> Books {
+  var rows = List<Row>()
+  for entry in entries {
+    if is_on_books(entry, year) { rows.push(row_for(entry, year)) }
+  }
+
+  total = Figures {
+    opening: total_of(rows, row => row.figures.opening),
+    added: total_of(rows, row => row.figures.added),
+    depreciation: total_of(rows, row => row.figures.depreciation),
+    disposed: total_of(rows, row => row.figures.disposed),
+    closing: total_of(rows, row => row.figures.closing),
+    proceeds: total_of(rows, row => row.figures.proceeds),
+    gain: total_of(rows, row => row.figures.gain),
+  }
+
+  cost = account_of(rows, row => row.cost)
+  accumulated = account_of(rows, row => row.accumulated)
+  Books { year, rows, total, cost, accumulated }
+}
