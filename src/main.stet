@@ -1,10 +1,12 @@
-// The command. It checks the whole file before it prints any schedule.
+// The command. It checks the whole file before it prints any schedule or year report.
 must not panic
 
 import cli
 import io
 import system
+import time
 import ./entry { Entry }
+import ./ledger
 import ./register
 import ./report
 
@@ -20,11 +22,31 @@ import ./report
 // To record that an asset was sold or scrapped, add a proceeds column, and a row with only the
 // asset, the date and the proceeds (0 if scrapped). Depreciation stops with the month before, and
 // the gain or loss is shown under the schedule.
+//
+// To close a year, give --year. The report has each asset's opening value, additions, depreciation,
+// disposal and closing value, their totals, and the cost and accumulated depreciation accounts.
 data Options {
   file: cli.FileOrDash,  // the assets, or - for standard input
+  year: FourDigits?,     // print that year's report in place of the schedules
 }
 
-Options is cli.Cli { file as "FILE" }
+Options is cli.Cli { file as "FILE", year as "--year YYYY" }
+
+// A year on the command line. A plain number would let 26 through, and give an empty report.
+data FourDigits { year: time.Year }
+
+FourDigits is Shown {
+  fn text(self) -> Text { @year.zero_pad(4) }
+}
+
+FourDigits is FromText {
+  misfit = "must be four digits, such as 2026"
+
+  fn read(text: Str) -> FourDigits? {
+    if text.size != 4 { return none }
+    FourDigits { year: try time.Year.of(try text.parse_digits(10)) }
+  }
+}
 
 const exit_bad_file = 1
 const exit_unreadable = 2
@@ -51,14 +73,26 @@ fn print_schedules(entries: [Entry]) {
   )
 }
 
+fn print_year(entries: [Entry], year: time.Year) {
+  claim if succeeds {
+    io.printed() == report.year_report(ledger.close(entries, year)).bytes
+  }
+
+  io.with_stdout(print => print(report.year_report(ledger.close(entries, year))))
+}
+
 fn main() -> u8 {
   // Nothing but the help is printed until the whole file has been accepted.
-  claim never uses Stdout except [print_schedules, cli.read, cli.report]
+  claim never uses Stdout except [print_schedules, print_year, cli.read, cli.report]
   claim before print_schedules(entries) {
     last register.read returned accepted and accepted == entries
   }
 
-  claim print_schedules.calls.size <= 1
+  claim before print_year(entries, _) {
+    last register.read returned accepted and accepted == entries
+  }
+
+  claim print_schedules.calls.size + print_year.calls.size <= 1
 
   // The text that's checked is all that was read, and 1 means that something is wrong with it.
   claim before register.read(text) {
@@ -75,10 +109,12 @@ fn main() -> u8 {
   // The exit code says what happened.
   claim if register.read failed { result == 1 }
   claim if register.read returned _ {
-    result == if print_schedules returned _ { 0 } else { 3 }
+    result == if print_schedules returned _ or print_year returned _ { 0 } else { 3 }
   }
 
-  claim if result == 0 { print_schedules returned _ or cli.report called }
+  claim if result == 0 {
+    print_schedules returned _ or print_year returned _ or cli.report called
+  }
 
   options = cli.read<Options>("depreciate") catch e { return cli.report(e) }
   input = io.reader_or_stdin(options.file.path()).read_all() catch e {
@@ -95,7 +131,13 @@ fn main() -> u8 {
     return exit_bad_file
   }
 
-  print_schedules(entries) catch e {
+  {
+    if options.year is some(chosen) {
+      print_year(entries, chosen.year)
+    } else {
+      print_schedules(entries)
+    }
+  } catch e {
     return complain(exit_output_lost, "the output is incomplete: {e.text()}")
   }
 

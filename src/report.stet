@@ -1,11 +1,18 @@
-// Lays out a schedule for a person to read.
+// Lays out a schedule or a year report for a person to read.
 import printf
 import unicode
 import ./money { Amount, Money }
 import ./entry { Disposal, Entry }
+import ./ledger { Account, Books, Figures }
 import ./schedule
 
 fn money_text(amount: Money) -> Text { amount.text().with_commas() }
+
+// Writes a total, which may be more than Money holds, in the same way.
+fn cents_text(cents: i128) -> Text {
+  sign = if cents < 0 { "-" } else { "" }
+  "{sign}{(cents / 100).abs()}.{Int(cents % 100).abs().zero_pad(2)}".with_commas()
+}
 
 fn life_text(months: Int) -> Text {
   if months % 12 == 0 {
@@ -61,4 +68,37 @@ pub fn section(entry: Entry) -> Text {
   }
 
   text
+}
+
+fn figure_cells<T: Copy>(name: Str, figures: Figures<T>, text: fn(T) -> Text) -> List<Text> {
+  Figures { opening, added, depreciation, disposed, closing, proceeds, gain } = figures
+  [Text(name)] + [opening, added, depreciation, disposed, closing, proceeds, gain].map(text)
+}
+
+fn account_cells(name: Str, account: Account<i128>) -> List<Text> {
+  [Text(name)] + [account.opening, account.added, account.disposed, account.closing].map(cents_text)
+}
+
+// Lays out rows that each have a name and then amounts.
+fn amounts_table(rows: [List<Text>]) -> Text {
+  unicode.format_table(rows, [:left, :right, :right, :right, :right, :right, :right, :right])
+}
+
+// Returns the year, a table of the assets with their total, and a table of the two accounts.
+pub fn year_report(books: Books) -> Text {
+  var assets: List<List<Text>> = [
+    ["Asset", "Opening", "Added", "Depreciation", "Disposed", "Closing", "Proceeds", "Gain"],
+  ]
+  for row in books.rows {
+    assets.push(figure_cells(printf.replace_control_chars(row.name), row.figures, money_text))
+  }
+
+  assets.push(figure_cells("Total", books.total, cents_text))
+  accounts: List<List<Text>> = [
+    ["Account", "Opening", "Added", "Disposed", "Closing"],
+    account_cells("Cost", books.cost),
+    account_cells("Accumulated depreciation", books.accumulated),
+  ]
+
+  "Year {books.year.zero_pad(4)}\n{amounts_table(assets)}\n{amounts_table(accounts)}"
 }

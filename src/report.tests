@@ -1,0 +1,9 @@
+test "a total is written as an amount is" (amount: Money) {
+  expect cents_text(amount.units) == money_text(amount)
+}
+
+test "a loss keeps its minus sign, however small or large" {
+  expect [-5, -100_00, -1000_00].map(cents => cents_text(cents))
+    == ["-0.05", "-100.00", "-1,000.00"]
+  expect cents_text(-2 * i128(Int.max_value())) == "-184,467,440,737,095,516.14"
+}
