@@ -1,7 +1,8 @@
-// Compares the printed schedule with a plain model of README.md's rules. The model walks the
+// Compares what's printed with a plain model of README.md's rules. The model walks the
 // calendar a month at a time, and shares no code with the program.
 import random
 import sim
+import ./ledger
 import ./register
 import ./report
 
@@ -148,11 +149,18 @@ fn printed(file: Str) -> List<List<Text>> {
   })
 }
 
-fn grouped(number: Int) -> Text {
-  if number < 1000 { "{number}" } else { "{grouped(number / 1000)},{(number % 1000).zero_pad(3)}" }
+fn grouped(number: i128) -> Text {
+  if number < 1000 {
+    "{number}"
+  } else {
+    "{grouped(number / 1000)},{Int(number % 1000).zero_pad(3)}"
+  }
 }
 
-fn dollars(cents: Int) -> Text { "{grouped(cents / 100)}.{(cents % 100).zero_pad(2)}" }
+fn dollars(cents: i128) -> Text {
+  if cents < 0 { return "-{dollars(-cents)}" }
+  "{grouped(cents / 100)}.{Int(cents % 100).zero_pad(2)}"
+}
 
 fn life_words(months: Int) -> Text {
   (count, unit) = if months % 12 == 0 { (months / 12, "year") } else { (months, "month") }
@@ -367,4 +375,85 @@ test "a few cents match the model, where rounding and ties matter most" {
   }
 
   expect_as_modeled([case])
+}
+
+fn printed_report(file: Str, year: Int) -> List<Text> {
+  text = report.year_report(ledger.close(register.read(file), year))
+  text.lines().map(line => line.words().list().join(" "))
+}
+
+fn amounts_line(name: Str, amounts: [i128]) -> Text {
+  "{name} {amounts.map(cents => dollars(cents)).join(" ")}"
+}
+
+// Keeps the books from 2020 on, as a bookkeeper would: each year starts from the balances that the
+// last one left, and posts its purchases, depreciation and disposals. Returns each year's report.
+fn expected_reports(assets: [Listed], count: Int) -> List<List<Text>> {
+  schedules = assets.map(asset => expected_years(asset))
+  var reports = List<List<Text>>(), values: List<Int?> = assets.map(_ => none)
+  var cost: i128 = 0, accumulated: i128 = 0
+  for year in 2020..2020 + count {
+    var lines: List<Text> = [
+      "Year {year}",
+      "Asset Opening Added Depreciation Disposed Closing Proceeds Gain",
+    ]
+    var total: List<i128> = [0, 0, 0, 0, 0, 0, 0], cost_out: i128 = 0, accumulated_out: i128 = 0
+    for at, asset in assets {
+      is_new = 2020 + asset.case.start / 12 == year
+      if values[at] is none and not is_new { continue }
+      opening = values[at] else 0
+      added = if is_new { asset.cost() } else { 0 }
+      depreciation = schedules[at].filter(each => each.year == year).sum(each => each.amount)
+      left = opening + added - depreciation
+      var row: List<i128> = [opening, added, depreciation, 0, left, 0, 0]
+      values[at] = left
+      if asset.disposal is some(disposed) and 2020 + disposed.month / 12 == year {
+        row = [opening, added, depreciation, left, 0, disposed.proceeds, disposed.proceeds - left]
+        values[at] = none
+        cost_out += asset.cost()
+        accumulated_out += schedules[at].sum(each => each.amount)
+      }
+
+      for column, cents in row { total[column] += cents }
+      lines.push(amounts_line(asset.name, row))
+    }
+
+    lines += [amounts_line("Total", total), "", "Account Opening Added Disposed Closing"]
+    lines.push(post("Cost", edit cost, total[1], cost_out))
+    lines.push(post("Accumulated depreciation", edit accumulated, total[2], accumulated_out))
+    reports.push(lines)
+  }
+
+  reports
+}
+
+// Moves an account's balance on by a year, and returns its line.
+fn post(name: Str, edit balance: i128, added: i128, disposed: i128) -> Text {
+  opening = balance
+  balance += added - disposed
+  amounts_line(name, [opening, added, disposed, balance])
+}
+
+const years_reported = 15
+
+test "each year's report matches books that are carried forward" (cases: Cases, seed: u64) {
+  assets = listed(cases)
+  file = file_of(assets, seed)
+  for age, lines in expected_reports(assets, years_reported) {
+    expect printed_report(file, 2020 + age) == lines
+  }
+}
+
+// Every row of the model's files has its date second, and the header's isn't a date.
+fn is_dated_after(year: Int, row: Str) -> Bool {
+  date = row.split(',').get(1) else panic("a row has a date")
+  date.cut('-').0.to_int() is some(dated) and dated > year
+}
+
+test "the rows that are dated after a year don't change its report" (cases: Cases, seed: u64) {
+  file = file_of(listed(cases), seed)
+  year = 2019 + Sim.below(years_reported)
+  until_then = file.lines().filter(row => not is_dated_after(year, row)).join("\n")
+  expect report.year_report(ledger.close(register.read(file), year))
+    == report.year_report(ledger.close(register.read(until_then), year))
 }

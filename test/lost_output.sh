@@ -28,4 +28,8 @@ for count in 1 5000; do
   code=0
   "$PROGRAM" assets.csv >&- 2> err || code=$?
   expect "the exit code for $count assets with no standard output" "$code" 3
+
+  code=0
+  "$PROGRAM" --year 2024 assets.csv > /dev/full 2> err || code=$?
+  expect "the exit code for a year report of $count assets on a full disk" "$code" 3
 done

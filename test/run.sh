@@ -34,3 +34,21 @@ awk -v header="$header" 'BEGIN {
 }' > longest.csv
 "$PROGRAM" longest.csv > out
 expect 'the end of the longest life' "$(tail -n 1 out | awk '{ print $1, $NF }')" '9999 0.01'
+
+"$PROGRAM" --year 9999 longest.csv > out
+expect 'the last year of the longest life' "$(awk '/^Total/ { print $6 }' out)" 0.01
+
+# A large register of the largest cost, half of which is scrapped halfway through its life.
+awk -v header="$header" 'BEGIN {
+  print header ",proceeds"
+  for (i = 0; i < 50000; i++) {
+    if (i % 2) printf "A%d,2010-01-01,,,,,0\n", i
+    printf "A%d,2000-01-01,20,92233720368547758.00,0,0%%,\n", i
+  }
+}' > scrapped.csv
+"$PROGRAM" scrapped.csv > out
+expect 'disposals at a loss' "$(grep -c '^Disposed .* a loss of 46,116,860,184,273,879\.00$' out)" 25000
+"$PROGRAM" --year 2010 scrapped.csv > out
+expect 'rows in the year report' "$(grep -c '^A[0-9]' out)" 50000
+expect 'the total opening value and gain' "$(awk '/^Total/ { print $2, $8 }' out)" \
+  '2,305,843,009,213,693,950,000.00 -1,152,921,504,606,846,975,000.00'
