@@ -1,10 +1,16 @@
-// Proves that a revised life never changes earlier years. The program doesn't call this code.
+// Proves that a revised life or a disposal never changes earlier years. The program doesn't call
+// this code.
 part of schedule
+
+import ./life { month_of }
 
 // For any asset, revised before or not, and any revision that's accepted, both schedules have
 // every year before the revision's, and those lines are the same.
 pub fn revision_keeps_earlier_years(asset: Asset, date: time.Date, months: Int) -> ProofOnly<Bool> {
   require months > 0 and asset.life.is_in_order(date)
+
+  // An Entry refuses a revision that's after its disposal.
+  require if asset.disposal_month is some(month) { month_of(date) <= month }
   claim succeeds and result
 
   var life = copy asset.life
@@ -16,7 +22,9 @@ pub fn revision_keeps_earlier_years(asset: Asset, date: time.Date, months: Int) 
   earlier = date.year - asset.life.first_year()
   proof first_lines_agree(asset, revised, before, after, earlier)
   proof_only(
-    0 <= earlier < min(before.size, after.size) and every i in 0..earlier { before[i] == after[i] },
+    0 <= earlier <= min(before.size, after.size)
+      and (if asset.disposal_month is none { earlier < min(before.size, after.size) })
+      and every i in 0..earlier { before[i] == after[i] },
   )
 }
 
@@ -24,10 +32,17 @@ pub spec fn lines_before(year: Int, lines: [Line]) -> [Line] {
   lines.filter(line => line.year < year)
 }
 
-// What's expected of a life from `year` on has no effect on the lines before it.
+// The month of the asset's disposal, or `limit` if there's none before that.
+pub spec fn Asset.kept_until(self, limit: Int) -> Int {
+  if @disposal_month is some(month) { min(month, limit) } else { limit }
+}
+
+// What's expected of a life from `year` on has no effect on the lines before it. Nor has a disposal
+// in that year or later.
 pub proof fn later_years_are_ignored(a: Asset, b: Asset, year: Int) {
   require a.cost == b.cost and a.salvage == b.salvage and a.rate == b.rate
   require a.life.start() == b.life.start() and year <= 10_000
+  require a.kept_until(year * 12) == b.kept_until(year * 12)
   require every month in a.life.start()..year * 12 {
     a.life.expected_end(month) == b.life.expected_end(month)
   }
@@ -37,7 +52,7 @@ pub proof fn later_years_are_ignored(a: Asset, b: Asset, year: Int) {
   a_lines = build(a)
   b_lines = build(b)
   count = max(0, min(year - a.life.first_year(), a_lines.size))
-  if count > 0 {
+  if year > a.life.first_year() {
     prove a.life.end_as_of(year * 12 - 1) == b.life.end_as_of(year * 12 - 1)
 
     // So either both lives reach `year`, or they end in the same month.
@@ -54,14 +69,16 @@ proof fn first_lines_are_before(year: Int, lines: [Line], count: Int) {
   claim lines_before(year, lines) == lines[..count]
 }
 
-// Two assets that expect the same ends throughout their first `count` years have the same lines
-// for those years.
+// Two assets that expect the same ends and are kept as long, throughout their first `count` years,
+// have the same lines for those years.
 proof fn first_lines_agree(a: Asset, b: Asset, a_lines: [Line], b_lines: [Line], count: Int) {
   require a.cost == b.cost and a.salvage == b.salvage and a.rate == b.rate
   require a.life.start() == b.life.start()
   require are_right(a, a_lines) and are_right(b, b_lines)
   require 0 <= count <= min(a_lines.size, b_lines.size)
-  require a.life.first_year() + count - 1 <= a.life.last_year()
+  require count <= a.years_in_service()
+  require a.kept_until((a.life.first_year() + count) * 12)
+    == b.kept_until((a.life.first_year() + count) * 12)
   require a.life.end() == b.life.end()
     or (a.life.first_year() + count) * 12 <= min(a.life.end(), b.life.end())
   require every month in a.life.start()..(a.life.first_year() + count) * 12 {
@@ -76,7 +93,7 @@ proof fn first_lines_agree(a: Asset, b: Asset, a_lines: [Line], b_lines: [Line],
     year = a.life.first_year() + count - 1
     cents = opening_value(a, a_lines, count - 1).units - a.salvage.units
     from = max(a.life.start(), year * 12)
-    to = min(a.life.end(), year * 12 + 12)
+    to = min(a.life.end(), a.kept_until(year * 12 + 12))
     methods.later_months_are_ignored(cents, a.life, b.life, from, to)
   }
 }

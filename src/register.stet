@@ -375,6 +375,42 @@ fn add_revisions(edit entries: Map<Text, Entry>, revisions: [Revision]) -> List<
   mistakes
 }
 
+// Gives each revision and disposal to its asset, or fails with all that can't be followed.
+fn matched(
+  take entries: Map<Text, Entry>,
+  revisions: [Revision],
+  disposals: [Disposal],
+) -> List<Entry> {
+  proved require every name, entry in entries {
+    entry.name == name and entry.revisions.is_empty() and entry.disposal is none
+  }
+
+  claim if succeeds { have_same_terms(result, (old entries).values()) }
+  claim if succeeds {
+    every entry in result {
+      (every revision in entry.revisions { revisions.has(revision) })
+        and if entry.disposal is some(disposal) { disposals.has(disposal) }
+    }
+  }
+
+  claim if succeeds {
+    (every revision in revisions {
+      any entry in result { entry.revisions.has(revision) }
+    })
+      and every disposal in disposals {
+        any entry in result { entry.disposal == disposal }
+      }
+  }
+
+  var mistakes = add_disposals(edit entries, disposals)
+  mistakes += add_revisions(edit entries, revisions)
+  if not mistakes.is_empty() {
+    fail BadFile { mistakes: mistakes.sorted_by(each => each.line) }
+  }
+
+  entries.values()
+}
+
 // Whether the entries say all that the rows say, and nothing else. An entry can only hold a
 // revision or a disposal that has its name.
 spec fn are_entries_of(rows: [Row], entries: [Entry]) -> Bool {
@@ -425,12 +461,6 @@ pub fn read(text: Str) -> List<Entry> {
 
   // Bad rows are reported first and alone, or the revisions of an asset with a bad row would be
   // reported as having no asset.
-  var listing = listing_of(rows)
-  var mistakes = add_disposals(edit listing.entries, listing.disposals)
-  mistakes += add_revisions(edit listing.entries, listing.revisions)
-  if not mistakes.is_empty() {
-    fail BadFile { mistakes: mistakes.sorted_by(each => each.line) }
-  }
-
-  listing.entries.values()
+  Listing { entries, revisions, disposals } = take listing_of(rows)
+  matched(entries, revisions, disposals)
 }

@@ -55,6 +55,16 @@ pub proof fn revision_changes_only_its_own_later_years(
     revision_is_held(before, was_entries, was, row, each)
   }
 
+  if was.disposal is some(disposal) {
+    row = before.first_where(row => row.gives_disposal(disposal)) else never
+    disposal_is_held(after, now_entries, now, row, disposal)
+  }
+
+  if now.disposal is some(disposal) {
+    row = after.first_where(row => row.gives_disposal(disposal)) else never
+    disposal_is_held(before, was_entries, was, row, disposal)
+  }
+
   prove every month in month_of(now.start)..until * 12 {
     now.asset.life.expected_end(month) == was.asset.life.expected_end(month)
   } by {
@@ -105,6 +115,24 @@ proof fn revision_is_held(
 
   same = rows.first_where(each => each.cells == row.cells) else never
   prove same.gives_revision(revision)
+}
+
+// A disposal that's in the file is held by the entry with its name.
+proof fn disposal_is_held(
+  rows: [Row],
+  entries: [Entry],
+  named: Entry,
+  row: Row,
+  disposal: Disposal,
+) {
+  require are_entries_of(rows, entries) and entries.has(named) and named.name == disposal.name
+  require has_row(rows, row.cells) and row.gives_disposal(disposal)
+  claim named.disposal is some(held)
+    and held.date == disposal.date
+    and held.proceeds == disposal.proceeds
+
+  same = rows.first_where(each => each.cells == row.cells) else never
+  prove same.gives_disposal(disposal)
 }
 
 // The life in a month depends only on which revisions are dated in that month or before it.
