@@ -1,4 +1,4 @@
-// Proves what adding a revision to a file can change. The program doesn't call this code.
+// Proves what adding a row to a file can change. The program doesn't call this code.
 part of register
 
 import ./entry { are_in_order, months_as_of }
@@ -10,20 +10,25 @@ spec fn has_row(rows: [Row], wanted: [Text]) -> Bool {
   any row in rows { row.cells == wanted }
 }
 
-// Two files have the same rows, in any order, except that the second also has a revision. It can be
-// dated before, between or after the others. If both files are accepted, every other asset has the
-// same schedule in both, and the revised one has the same lines before the revision's year.
-pub proof fn revision_changes_only_its_own_later_years(
+spec fn Row.is_before(self, year: Int) -> Bool {
+  cells.read_date(@cell(:date)) is some(date) and date.year < year
+}
+
+// Two files have the same rows, in any order, except that the second has one more, such as a
+// revision or a disposal. It can be dated before, between or after the others. If both files are
+// accepted, every other asset has the same schedule in both, and the one that the row names has the
+// same lines before the row's year.
+pub proof fn row_changes_only_its_own_later_years(
   before: [Row],
   after: [Row],
   added: Row,
-  revision: Revision,
+  date: time.Date,
   was_entries: [Entry],
   now_entries: [Entry],
   was: Entry,
   now: Entry,
 ) {
-  require added.gives_revision(revision)
+  require cells.read_date(added.cell(:date)) == date
   require every row in before { has_row(after, row.cells) }
   require every row in after { has_row(before, row.cells) or row.cells == added.cells }
 
@@ -31,50 +36,99 @@ pub proof fn revision_changes_only_its_own_later_years(
   require are_entries_of(before, was_entries) and are_entries_of(after, now_entries)
   require was_entries.has(was) and now_entries.has(now) and was.name == now.name
 
-  spec year = revision.date.year
-  claim if now.name == revision.name {
-    lines_before(year, build(now.asset)) == lines_before(year, build(was.asset))
+  claim if now.name == added.cell(:asset) {
+    lines_before(date.year, build(now.asset)) == lines_before(date.year, build(was.asset))
   } else {
     build(now.asset) == build(was.asset)
+      and has_same_disposal(now, was, 10_000)
+      and has_same_disposal(was, now, 10_000)
   }
 
   // The two agree until this year, which for another asset is past the end of the calendar.
-  until = if now.name == revision.name { year } else { 10_000 }
-  terms_carry_over(before, was_entries, was, after, now_entries, now)
-  prove every each in was.revisions { has_revision(now.revisions, each) } by {
-    row = before.first_where(row => row.gives_revision(each)) else never
-    revision_is_held(after, now_entries, now, row, each)
-  }
-
-  prove every each in now.revisions {
-    if each.date.year < until { has_revision(was.revisions, each) }
-  } by {
-    row = after.first_where(row => row.gives_revision(each)) else never
-
-    // Such a revision isn't the added one, so its row is in the first file too.
-    revision_is_held(before, was_entries, was, row, each)
-  }
-
-  if was.disposal is some(disposal) {
-    row = before.first_where(row => row.gives_disposal(disposal)) else never
-    disposal_is_held(after, now_entries, now, row, disposal)
-  }
-
-  if now.disposal is some(disposal) {
-    row = after.first_where(row => row.gives_disposal(disposal)) else never
-    disposal_is_held(before, was_entries, was, row, disposal)
-  }
-
-  prove every month in month_of(now.start)..until * 12 {
-    now.asset.life.expected_end(month) == was.asset.life.expected_end(month)
-  } by {
-    later_revisions_are_ignored(now.original_months, now.revisions, was.revisions, month)
-  }
-
-  later_years_are_ignored(now.asset, was.asset, until)
+  until = if now.name == added.cell(:asset) { date.year } else { 10_000 }
+  terms_carry_over(before, was_entries, was, after, now_entries, now, 10_000)
+  later_rows_are_ignored(before, was_entries, was, after, now_entries, now, until)
 }
 
-// An asset has the same terms in a file that has all of another file's rows.
+// Whether `others` has each of the rows that name this asset and are dated before `year`.
+spec fn has_earlier_rows(others: [Row], rows: [Row], name: Str, year: Int) -> Bool {
+  every row in rows {
+    if row.cell(:asset) == name and row.is_before(year) { has_row(others, row.cells) }
+  }
+}
+
+// Whether `other` has the entry's disposal too, if that's before `year`.
+spec fn has_same_disposal(other: Entry, entry: Entry, year: Int) -> Bool {
+  if entry.disposal is some(disposal) and disposal.date.year < year {
+    other.disposal is some(held)
+      and held.date == disposal.date
+      and held.proceeds == disposal.proceeds
+  }
+}
+
+// What happens to an asset before `year` depends only on its own rows that are dated before then.
+proof fn later_rows_are_ignored(
+  a_rows: [Row],
+  a_entries: [Entry],
+  a: Entry,
+  b_rows: [Row],
+  b_entries: [Entry],
+  b: Entry,
+  year: Int,
+) {
+  require are_entries_of(a_rows, a_entries) and a_entries.has(a)
+  require are_entries_of(b_rows, b_entries) and b_entries.has(b)
+  require b.has_same_terms(a) and year <= 10_000
+  require has_earlier_rows(b_rows, a_rows, a.name, year)
+  require has_earlier_rows(a_rows, b_rows, a.name, year)
+  claim lines_before(year, build(a.asset)) == lines_before(year, build(b.asset))
+  claim has_same_disposal(a, b, year) and has_same_disposal(b, a, year)
+
+  earlier_rows_carry_over(a_rows, a_entries, a, b_rows, b_entries, b, year)
+  earlier_rows_carry_over(b_rows, b_entries, b, a_rows, a_entries, a, year)
+  prove every month in month_of(a.start)..year * 12 {
+    a.asset.life.expected_end(month) == b.asset.life.expected_end(month)
+  } by {
+    later_revisions_are_ignored(a.original_months, a.revisions, b.revisions, month)
+  }
+
+  later_years_are_ignored(a.asset, b.asset, year)
+}
+
+// An asset has its revisions and its disposal from before `year` in any file that has their rows.
+proof fn earlier_rows_carry_over(
+  rows: [Row],
+  entries: [Entry],
+  was: Entry,
+  other_rows: [Row],
+  other_entries: [Entry],
+  now: Entry,
+  year: Int,
+) {
+  require are_entries_of(rows, entries) and entries.has(was)
+  require are_entries_of(other_rows, other_entries) and other_entries.has(now)
+  require was.name == now.name and has_earlier_rows(other_rows, rows, was.name, year)
+  claim every each in was.revisions {
+    if each.date.year < year { has_revision(now.revisions, each) }
+  }
+
+  claim has_same_disposal(now, was, year)
+
+  prove every each in was.revisions {
+    if each.date.year < year { has_revision(now.revisions, each) }
+  } by {
+    row = rows.first_where(row => row.gives_revision(each)) else never
+    revision_is_held(other_rows, other_entries, now, row, each)
+  }
+
+  if was.disposal is some(disposal) and disposal.date.year < year {
+    row = rows.first_where(row => row.gives_disposal(disposal)) else never
+    disposal_is_held(other_rows, other_entries, now, row, disposal)
+  }
+}
+
+// An asset has the same terms in any file that has its rows from before a year that's after its
+// start.
 proof fn terms_carry_over(
   rows: [Row],
   entries: [Entry],
@@ -82,10 +136,12 @@ proof fn terms_carry_over(
   more_rows: [Row],
   more_entries: [Entry],
   now: Entry,
+  year: Int,
 ) {
   require are_entries_of(rows, entries) and entries.has(was)
   require are_entries_of(more_rows, more_entries) and more_entries.has(now)
-  require was.name == now.name and every row in rows { has_row(more_rows, row.cells) }
+  require was.name == now.name and was.start.year < year
+  require has_earlier_rows(more_rows, rows, was.name, year)
   claim now.has_same_terms(was)
 
   at = entries.find(was) else never
