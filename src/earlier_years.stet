@@ -64,7 +64,7 @@ pub proof fn later_years_are_ignored(a: Asset, b: Asset, year: Int) {
   first_lines_are_before(year, b_lines, count)
 }
 
-proof fn first_lines_are_before(year: Int, lines: [Line], count: Int) {
+pub proof fn first_lines_are_before(year: Int, lines: [Line], count: Int) {
   require 0 <= count <= lines.size and every i, line in lines { (line.year < year) == (i < count) }
   claim lines_before(year, lines) == lines[..count]
 }

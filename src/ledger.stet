@@ -1,4 +1,6 @@
 // Closes a year: what happened in it to each asset, and to the two accounts that hold them all.
+part ledger_rules
+
 import time
 import ./entry { Entry }
 import ./money { Money }
@@ -36,12 +38,23 @@ pub data Books {
 
 // An asset stays on the books after its life has ended, until it's disposed of.
 fn is_on_books(entry: Entry, year: time.Year) -> Bool {
+  claim result == is_listed(entry, year)
+
   is_gone = entry.disposal is some(disposal) and disposal.date.year < year
   entry.start.year <= year and not is_gone
 }
 
 fn row_for(entry: Entry, year: time.Year) -> Row {
   require is_on_books(entry, year)
+  claim is_row_of(result, entry, year)
+
+  // The depreciation is the schedule's for that year, and nothing if it has no such line.
+  claim every line in schedule.build(entry.asset) {
+    if line.year == year { result.figures.depreciation == line.depreciation }
+  }
+
+  claim result.figures.depreciation == 0
+    or any line in schedule.build(entry.asset) { line.year == year }
 
   asset = entry.asset
   lines = schedule.build(asset)
@@ -49,6 +62,8 @@ fn row_for(entry: Entry, year: time.Year) -> Row {
   value_before = schedule.value_after(asset, lines.first_items(age))
   value_left = schedule.value_after(asset, lines.first_items(age + 1))
   depreciation = lines.get(age)?.depreciation else 0
+  proof schedule.first_lines_are_before(year, lines, min(age, lines.size))
+  proof schedule.first_lines_are_before(year + 1, lines, min(age + 1, lines.size))
 
   // The year as it would be with no disposal.
   (opening, added, opening_cost): (Money, Money, Money) = if age == 0 {
@@ -104,8 +119,32 @@ fn account_of(rows: [Row], share: fn(Row) -> Account<Money>) -> Account<i128> {
 
 // Returns a row for each asset that's on the books in `year`, in the same order, and their totals.
 pub fn close(entries: [Entry], year: time.Year) -> Books {
+  claim result.year == year and are_rows_of(result.rows, entries, year)
+  claim result.has_exact_totals()
+
+  // The report balances to the cent.
+  claim every row in result.rows { row.is_balanced() }
+  claim result.is_balanced()
+
+  // It opens and closes with what's held at each end of the year.
+  claim result.total.opening == entries.sum(entry => value_held(entry, year))
+  claim result.total.closing == entries.sum(entry => value_held(entry, year + 1))
+  claim result.cost.opening == entries.sum(entry => cost_held(entry, year))
+  claim result.cost.closing == entries.sum(entry => cost_held(entry, year + 1))
+
   var rows = List<Row>()
-  for entry in entries {
+  for at, entry in entries {
+    invariant are_rows_of(rows, entries[..at], year)
+    invariant every row in rows { row.is_balanced() }
+    invariant rows.sum(row => row.figures.opening.units)
+      == entries[..at].sum(each => value_held(each, year))
+    invariant rows.sum(row => row.figures.closing.units)
+      == entries[..at].sum(each => value_held(each, year + 1))
+    invariant rows.sum(row => row.cost.opening.units)
+      == entries[..at].sum(each => cost_held(each, year))
+    invariant rows.sum(row => row.cost.closing.units)
+      == entries[..at].sum(each => cost_held(each, year + 1))
+
     if is_on_books(entry, year) { rows.push(row_for(entry, year)) }
   }
 
@@ -121,5 +160,7 @@ pub fn close(entries: [Entry], year: time.Year) -> Books {
 
   cost = account_of(rows, row => row.cost)
   accumulated = account_of(rows, row => row.accumulated)
-  Books { year, rows, total, cost, accumulated }
+  books = Books { year, rows, total, cost, accumulated }
+  proof sums_balance(books.rows)
+  books
 }
