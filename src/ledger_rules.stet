@@ -14,8 +14,12 @@ spec fn is_disposed_before(entry: Entry, year: Int) -> Bool {
 }
 
 // Whether the asset started by the year's end, and wasn't disposed of in an earlier year.
-pub spec fn is_listed(entry: Entry, year: Int) -> Bool {
+spec fn is_listed(entry: Entry, year: Int) -> Bool {
   entry.start.year <= year and not is_disposed_before(entry, year)
+}
+
+spec fn listed_in(entries: [Entry], year: Int) -> [Entry] {
+  entries.filter(entry => is_listed(entry, year))
 }
 
 // Whether the asset is brought into `year` from the year before.
@@ -66,7 +70,7 @@ spec fn is_row_of(row: Row, entry: Entry, year: Int) -> Bool {
 
 // Whether there's one row for each asset that's listed, in the same order.
 spec fn are_rows_of(rows: [Row], entries: [Entry], year: Int) -> Bool {
-  listed = entries.filter(entry => is_listed(entry, year))
+  listed = listed_in(entries, year)
   rows.size == listed.size and every i, row in rows { is_row_of(row, listed[i], year) }
 }
 
@@ -132,4 +136,55 @@ pub proof fn year_opens_as_the_last_closed(entries: [Entry], year: time.Year) {
   claim close(entries, year + 1).total.opening == close(entries, year).total.closing
   claim close(entries, year + 1).cost.opening == close(entries, year).cost.closing
   claim close(entries, year + 1).accumulated.opening == close(entries, year).accumulated.closing
+}
+
+// Whether `other` has the entry's disposal too, if that's before `year`.
+pub spec fn has_same_disposal(other: Entry, entry: Entry, year: Int) -> Bool {
+  if entry.disposal is some(disposal) and disposal.date.year < year {
+    other.disposal is some(held)
+      and held.date == disposal.date
+      and held.proceeds == disposal.proceeds
+  }
+}
+
+// Whether two entries agree on all that the books for `year` are made from.
+pub spec fn are_alike_in(a: Entry, b: Entry, year: Int) -> Bool {
+  a.has_same_terms(b)
+    and value_entering(a.asset, year) == value_entering(b.asset, year)
+    and value_entering(a.asset, year + 1) == value_entering(b.asset, year + 1)
+    and has_same_disposal(a, b, year + 1)
+    and has_same_disposal(b, a, year + 1)
+}
+
+pub spec fn are_all_alike_in(a: [Entry], b: [Entry], year: Int) -> Bool {
+  a.size == b.size and every i, entry in a { are_alike_in(entry, b[i], year) }
+}
+
+pub spec fn started_by(entries: [Entry], year: Int) -> [Entry] {
+  entries.filter(entry => entry.start.year <= year)
+}
+
+pub proof fn alike_assets_close_alike(a: [Entry], b: [Entry], year: time.Year) {
+  require are_all_alike_in(started_by(a, year), started_by(b, year), year)
+  claim close(a, year) == close(b, year)
+
+  listed_have_started(a, year)
+  listed_have_started(b, year)
+  alike_assets_are_listed_alike(started_by(a, year), started_by(b, year), year)
+  prove close(a, year).rows == close(b, year).rows
+}
+
+proof fn listed_have_started(entries: [Entry], year: Int) {
+  claim listed_in(started_by(entries, year), year) == listed_in(entries, year)
+
+  if not entries.is_empty() { listed_have_started(entries[..entries.size - 1], year) }
+}
+
+proof fn alike_assets_are_listed_alike(a: [Entry], b: [Entry], year: Int) {
+  require are_all_alike_in(a, b, year)
+  claim are_all_alike_in(listed_in(a, year), listed_in(b, year), year)
+
+  if not a.is_empty() {
+    alike_assets_are_listed_alike(a[..a.size - 1], b[..b.size - 1], year)
+  }
 }

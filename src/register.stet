@@ -1,6 +1,6 @@
 // Reads the file of assets, which is CSV with a header row. A row that has no cost, salvage or rate
 // revises the life of the asset that it names, or disposes of it.
-part revision_proofs
+part revision_proofs, closed_years
 
 import csv
 import time

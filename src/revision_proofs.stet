@@ -2,6 +2,7 @@
 part of register
 
 import ./entry { are_in_order, months_as_of }
+import ./ledger { has_same_disposal }
 import ./life { month_of }
 import ./schedule { build, later_years_are_ignored, lines_before }
 
@@ -54,15 +55,6 @@ pub proof fn row_changes_only_its_own_later_years(
 spec fn has_earlier_rows(others: [Row], rows: [Row], name: Str, year: Int) -> Bool {
   every row in rows {
     if row.cell(:asset) == name and row.is_before(year) { has_row(others, row.cells) }
-  }
-}
-
-// Whether `other` has the entry's disposal too, if that's before `year`.
-spec fn has_same_disposal(other: Entry, entry: Entry, year: Int) -> Bool {
-  if entry.disposal is some(disposal) and disposal.date.year < year {
-    other.disposal is some(held)
-      and held.date == disposal.date
-      and held.proceeds == disposal.proceeds
   }
 }
 
