@@ -92,6 +92,15 @@ fn main() -> u8 {
     last register.read returned accepted and accepted == entries
   }
 
+  // The command line chooses which of the two is printed, and for which year.
+  claim before print_schedules(_) {
+    last cli.read<Options> returned options and options.year is none
+  }
+
+  claim before print_year(_, year) {
+    last cli.read<Options> returned options and options.year?.year == year
+  }
+
   claim print_schedules.calls.size + print_year.calls.size <= 1
 
   // The text that's checked is all that was read, and 1 means that something is wrong with it.

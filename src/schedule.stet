@@ -118,6 +118,11 @@ pub fn build(asset: Asset) -> List<Line> {
   claim result.size == asset.years_in_service()
   claim are_right(asset, result)
 
+  // No month is lost before the life ends or the asset is disposed of, and none is counted after.
+  claim every line in result { line.months > 0 }
+  claim result.sum(line => line.months)
+    == max(0, asset.kept_until(asset.life.end()) - asset.life.start())
+
   // The schedule ends exactly at salvage, unless a disposal takes away months of the life. It never
   // dips below salvage.
   claim (asset.disposal_month is some(month) and month < asset.life.end())
@@ -136,6 +141,8 @@ pub fn build(asset: Asset) -> List<Line> {
   var lines = List<Line>(), value = asset.cost, method = Method.declining_balance
   for year in asset.life.first_year()..asset.life.first_year() + asset.years_in_service() {
     invariant lines.size == year - asset.life.first_year()
+    invariant lines.sum(line => line.months)
+      == max(0, min(asset.service_end(), year * 12) - asset.life.start())
     invariant are_right(asset, lines) and method == opening_method(lines, lines.size)
     invariant value == opening_value(asset, lines, lines.size) and value >= asset.salvage
     invariant lines.sum(line => line.depreciation.units) == asset.cost.units - value.units
