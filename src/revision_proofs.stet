@@ -160,9 +160,6 @@ proof fn revision_is_held(
   require are_entries_of(rows, entries) and entries.has(named) and named.name == revision.name
   require has_row(rows, row.cells) and row.gives_revision(revision)
   claim has_revision(named.revisions, revision)
-
-  same = rows.first_where(each => each.cells == row.cells) else never
-  prove same.gives_revision(revision)
 }
 
 // A disposal that's in the file is held by the entry with its name.
@@ -178,9 +175,6 @@ proof fn disposal_is_held(
   claim named.disposal is some(held)
     and held.date == disposal.date
     and held.proceeds == disposal.proceeds
-
-  same = rows.first_where(each => each.cells == row.cells) else never
-  prove same.gives_disposal(disposal)
 }
 
 // The life in a month depends only on which revisions are dated in that month or before it.

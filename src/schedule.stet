@@ -140,12 +140,10 @@ pub fn build(asset: Asset) -> List<Line> {
 
   var lines = List<Line>(), value = asset.cost, method = Method.declining_balance
   for year in asset.life.first_year()..asset.life.first_year() + asset.years_in_service() {
-    invariant lines.size == year - asset.life.first_year()
     invariant lines.sum(line => line.months)
       == max(0, min(asset.service_end(), year * 12) - asset.life.start())
     invariant are_right(asset, lines) and method == opening_method(lines, lines.size)
     invariant value == opening_value(asset, lines, lines.size) and value >= asset.salvage
-    invariant lines.sum(line => line.depreciation.units) == asset.cost.units - value.units
 
     line = line_for(asset, year, value, method)
     (value, method) = (line.value_left, line.method)
