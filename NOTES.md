@@ -31,7 +31,7 @@
 - An asset can be disposed of on the day that it starts. A revision earlier in the disposal's month
   is accepted and shown, but changes no figure.
 - Proceeds of 0 count as proceeds, so they're a mistake on an asset's row or a revision's. So is a
-  row with nothing but proceeds. A row with only an asset and a date is a revision that lacks a life.
+  row with nothing but proceeds. A row with only an asset and a date is reported as lacking a life.
 - A row with only its ignored columns filled is skipped with no message, as a comment or a subtotal.
 - `--year` takes any year from 0000 to 9999.
 - Names match exactly, including case. Headings ignore case. Spaces around a cell are ignored, and

@@ -1,7 +1,8 @@
 # depreciate
 
 Prints a depreciation schedule for each asset in a file. A schedule starts with declining balance,
-switches to straight line when that writes off more, and ends exactly at salvage value.
+switches to straight line when that writes off more, and ends exactly at salvage value. It also
+records disposals, and prints a report for closing a year.
 
 ## Running it
 Build it with `stet build`, which writes tmp/main. Save this as assets.csv:
@@ -22,9 +23,9 @@ Build it with `stet build`, which writes tmp/main. Save this as assets.csv:
     2026      12  straight line          7,165.72    7,234.28
     2027       6  straight line          4,234.28    3,000.00
 
-If the file has mistakes, it prints no schedules, says what's wrong and on which lines, and exits
-with 1. It exits with 2 for a wrong command line or a file that can't be read, and with 3 if the
-schedules couldn't all be written. A closed pipe, as with `| head`, ends it quietly with 141.
+If the file has mistakes, it prints no schedules or report, says what's wrong and on which lines,
+and exits with 1. It exits with 2 for a wrong command line or a file that can't be read, and with 3
+if the output couldn't all be written. A closed pipe, as with `| head`, ends it quietly with 141.
 
 ## The file
 It's UTF-8 CSV, separated by commas. The columns can be in any order, and others are ignored.
@@ -36,32 +37,93 @@ It's UTF-8 CSV, separated by commas. The columns can be in any order, and others
 | life | Years (`5`, `2.5`) or months (`40m`). It has to come to whole months |
 | cost, salvage | Amounts such as `1200` or `1200.50`. Salvage can't be more than the cost |
 | rate | The yearly rate with its % sign, as `40%` or `33.33%` |
+| proceeds | Only for a disposal: what it was sold for, or `0` if scrapped. The column is optional |
 
-A row that leaves cost, salvage and rate empty **revises** the named asset's life from its date on.
+A row with a life but no cost, salvage or rate **revises** the named asset's life from its date on.
 Its life is the new whole life, counted from the asset's start. An asset can have any number of
 revisions. Each one's month has to be within both the life until then and the new life.
 
+A cell can have line breaks inside its quotes. A file is refused if stray quotes, such as ditto
+marks, seem to hide a row in such a cell. But **stray quotes can still hide a malformed row,** such
+as one that's short of cells or has a bad date, and that row is then left out with no message.
+
+## Disposals
+A row with only an asset, a date and proceeds **disposes** of that asset. It can be anywhere in the
+file. Here the van is sold:
+
+    asset,date,life,cost,salvage,rate,proceeds
+    Van,2024-07-15,5,30000,3000,40%,
+    Van,2026-10-20,,,,,9000
+    Laptop,2026-03-05,3,1800,0,50%,
+
+Its schedule stops with September 2026, at a value of 10,080.00. The gain is the proceeds less the
+value left, and is shown under the table:
+
+    Disposed of on 2026-10-20 for 9,000.00, a loss of 1,080.00
+
+An asset whose life has ended stays on the books, at salvage, until it's disposed of. These are
+mistakes: proceeds on any other row, a disposal of an unknown asset or before its start, a second
+disposal, and a revision that's dated on or after its asset's disposal.
+
+## Closing a year
+`tmp/main --year 2026 assets.csv` prints that year's report in place of the schedules. The year has
+to be four digits, and the whole file is still checked. For the file above, it prints:
+
+    Year 2026
+    Asset     Opening     Added  Depreciation   Disposed   Closing  Proceeds       Gain
+    Van     14,400.00      0.00      4,320.00  10,080.00      0.00  9,000.00  -1,080.00
+    Laptop       0.00  1,800.00        750.00       0.00  1,050.00      0.00       0.00
+    Total   14,400.00  1,800.00      5,070.00  10,080.00  1,050.00  9,000.00  -1,080.00
+
+    Account                     Opening     Added   Disposed   Closing
+    Cost                      30,000.00  1,800.00  30,000.00  1,800.00
+    Accumulated depreciation  15,600.00  5,070.00  19,920.00    750.00
+
+There's a row for each asset that started by the year's end and wasn't disposed of in an earlier
+year, in the file's order. Where nothing applies, a column has 0.00.
+
+| Column | Holds |
+|-|-|
+| Opening | The value left from the year before |
+| Added | The cost, in the year that the asset starts |
+| Depreciation | That year's, from its schedule |
+| Disposed | The value left at a disposal that year |
+| Closing | The value still on the books |
+| Proceeds, Gain | Those of a disposal that year. A loss has a minus sign |
+
+The second table has the two ledger accounts. The year's depreciation is added to the second, and a
+disposal takes out the asset's whole cost and all its depreciation. Totals are exact, however large.
+
 ## How it counts
 - **Years** are calendar years, and partial years are counted in whole months. The month of a start
-  or a revision counts in full, whatever the day.
+  or a revision counts in full, whatever the day. The month of a disposal doesn't count, and a year
+  with no months in service has no line.
 - **Declining balance** is the year's opening value × the rate × months in service ÷ 12, but it
   stops at salvage.
 - **Straight line** is what's left above salvage × months in service ÷ months of life left. In a
   year with a revision, the months before it take their share of the old life, and what remains is
-  spread over the new one.
+  spread over the new one. A disposal doesn't shorten the life that it's spread over.
 - **The switch** comes in the first year, even the very first, in which straight line is at least a
-  cent more. A year has one method, and a schedule never switches back.
+  cent more over the months in service. A year has one method, and a schedule never switches back.
 - **Rounding** is to the nearest cent, with a half going up. Each year starts from the rounded value
-  left, so later years absorb the difference, and the last takes exactly what's above salvage.
+  left, so later years absorb the difference, and the life's last year takes exactly what's above
+  salvage.
 
 ## What's proved
-**Schedules.** For every asset and every set of revisions that's accepted:
-- The schedule has one line for each year of the life. It ends exactly at salvage, never dips below
-  it and never goes up.
+**Schedules.** For every asset, with any revisions and disposal that are accepted:
+- The schedule has one line for each year with a month in service. It never dips below salvage and
+  never goes up. It ends exactly at salvage, unless a disposal takes away months of the life.
 - Each value left is the one before less that year's depreciation, and the depreciation adds up to
-  cost less salvage.
+  cost less the last value left.
 - Each year's months, method and amount follow "How it counts", so the switch comes in the first
   year that straight line writes off more over the same months.
+
+**Year reports.** For every year and any assets, these hold of the figures, before they're laid out:
+- The rows are the assets that "Closing a year" says, in order, each with the figures that it gives.
+  The totals and the two accounts are exact sums over those assets.
+- In every row and the total, opening plus added, less depreciation and disposed, is closing. Each
+  account balances too, and cost less accumulated depreciation is the total value at both ends.
+- Each year's total and accounts open with what the year before closed with.
 
 **Files.** These proofs start from the file's rows, once they've been split into cells. For every
 file that's accepted:
@@ -70,13 +132,17 @@ file that's accepted:
   library, whose own proofs are relied on.
 - Every revision goes to the asset that it names, and to no other. In each month, an asset's life is
   the one from its latest revision so far, by date and not by its place in the file.
-- If the file is still accepted with one more revision, that asset's lines for the years before the
-  revision's stay the same, and so does every other asset's whole schedule. That holds whether it's
-  dated before, between or after the other revisions, and however the rows are ordered.
+- Every disposal goes to the asset that it names, with the date and proceeds that are written there,
+  and no other row has proceeds. It isn't before the asset's start, and is after all its revisions.
+- If the file is still accepted with one more revision or disposal, that asset's lines for the years
+  before that row's stay the same, and so does every other asset's whole schedule. That holds
+  whether it's dated before, between or after the other revisions, and however the rows are ordered.
+- Adding, changing or removing rows that are dated after a year leaves all of that year's report
+  figures the same, if the file is still accepted.
 
 **The command.**
-- No schedule is printed until the whole file has been accepted. Then each asset's section is printed
-  once, in order.
+- No schedule or report is printed until the whole file has been accepted. Then it prints only the
+  report for the year that `--year` gave, or without that, each asset's section once and in order.
 - It exits with 1 if the file is refused. Once the file is accepted, it exits with 3 if printing
   reports a failure, and otherwise with 0.
 - Nothing can overflow or panic, whatever is in the file. It can still run out of memory, since it
@@ -85,12 +151,16 @@ file that's accepted:
 ## What's only tested
 - Splitting the CSV into rows and cells: finding the columns, leaving out spaces and blank rows, and
   refusing stray quotes that would hide a row.
-- That a file with no mistakes is accepted. The rules for accepting one asset or one revision are
-  proved, but not that a whole file gets through.
-- The text of a section: its heading, its figures and its columns.
+- That a file with no mistakes is accepted. The rules for accepting one asset, revision or disposal
+  are proved, but not that a whole file gets through.
+- That a second disposal is refused even if it repeats the first exactly.
+- The text of a section or a year report: its headings, its figures and its columns, and the gain
+  or loss that's shown under a schedule.
+- Reading the four digits of `--year`.
 - The words and line numbers of messages, exit codes 2 and 141, and that a full disk is reported.
 
-Printed schedules are compared with worked examples, and with a separate plain model on generated
-files. Those have up to four assets with their revisions scattered among them, rates with up to ten
-decimal places, and lives in years or months. Other generated files have stray quotes in their
-rows. Scripts in test/ run the built program on a large file, the longest life and a full disk.
+Printed schedules and year reports are compared with worked examples, and with a separate plain
+model on generated files. Those have up to four assets with their revisions and disposals scattered
+among them, rates with up to ten decimal places, and lives in years or months. Other generated files
+have stray quotes in their rows. Scripts in test/ run the built program on large files, the longest
+life and a full disk.
