@@ -1,10 +1,15 @@
 # Notes
 
 ## Open questions about the spec
-- **Which of two disposals is the second?** The later by date, as with revisions, or on the same day
-  the one further down the file. Its message names the other's line too.
-- **May an asset be named `Total`?** It always could be, so it still can. In a year report, the real
-  total is the table's last row.
+- **May `--whole` show an amount that isn't its nearest whole unit, so that the report balances?**
+  The ticket rounds every amount to the nearest, but that can break rule 7, which it doesn't lift:
+  100.40 less 20.80 is 79.60, but 100 less 21 isn't 80. Rule 7 is kept. Costs and values go to the
+  nearest unit, and depreciation, the year's and the accumulated, is the difference between them, so
+  here it's 20. That's the nearest unit too wherever the nearest balances, and is always less than a
+  unit off.
+- **Should a gain in whole units be the proceeds less the disposed value, as they're shown?** It's
+  rounded on its own, as the ticket says, since no rule below ties it to them. So a value of 100.40
+  that's sold for 200.60 shows 100, 201 and a gain of 100.
 
 ## Rules that must always hold
 1. Every schedule ends exactly at salvage value, to the cent, in the year that the life ends, unless
@@ -19,8 +24,12 @@
    report.
 7. A year report balances to the cent. In every asset's row and the total, opening plus added, less
    depreciation and disposed, is closing. Cost less accumulated depreciation is the total value, at
-   opening and closing. Each year opens with the totals that the last one closed with.
+   opening and closing. Each year opens with the totals that the last one closed with. With
+   `--whole`, all of that holds of the whole units that are shown.
 8. If the file is still accepted, a row dated after a year never changes that year's report.
+9. Nothing is rounded to whole units without `--whole`. It never changes which files are accepted,
+   or which assets a report lists.
+10. With `--whole`, no amount in an asset's row is off by a whole unit or more.
 
 ## Other rules
 - Assets are printed in the file's order. A file with only a header has no schedules, and succeeds.
@@ -30,6 +39,9 @@
 - If a revision ends the life before a later revision's month, it's the later one that's reported.
 - An asset can be disposed of on the day that it starts. A revision earlier in the disposal's month
   is accepted and shown, but changes no figure.
+- Of two disposals, the later by date is the second, or on one day the one further down the file.
+  Its message names the other's line too.
+- An asset may be named `Total`. In a year report, the real total is the table's last row.
 - Proceeds of 0 count as proceeds, so they're a mistake on an asset's row or a revision's. So is a
   row with nothing but proceeds. A row with only an asset and a date is reported as lacking a life.
 - A row with only its ignored columns filled is skipped with no message, as a comment or a subtotal.
