@@ -3,7 +3,7 @@ part ledger_rules
 
 import time
 import ./entry { Entry }
-import ./money { Money }
+import ./money { Money, Precision }
 import ./schedule
 
 // How a value on the books moved in a year. One asset's is in Money. A total is in cents, as an
@@ -30,6 +30,7 @@ pub data Row {
 
 pub data Books {
   year: time.Year,
+  precision: Precision,
   rows: List<Row>,
   total: Figures<i128>,
   cost: Account<i128>,
@@ -44,7 +45,9 @@ fn is_on_books(entry: Entry, year: time.Year) -> Bool {
   entry.start.year <= year and not is_gone
 }
 
-fn row_for(entry: Entry, year: time.Year) -> Row {
+// Only the cost and the values are rounded. Depreciation is the difference between them, since a
+// row or an account whose amounts were each rounded on their own might not balance.
+fn row_for(entry: Entry, year: time.Year, precision: Precision) -> Row {
   require is_on_books(entry, year)
   claim is_row_of(result, entry, year)
 
@@ -59,17 +62,19 @@ fn row_for(entry: Entry, year: time.Year) -> Row {
   asset = entry.asset
   lines = schedule.build(asset)
   age = year - entry.start.year
-  value_before = schedule.value_after(asset, lines.first_items(age))
-  value_left = schedule.value_after(asset, lines.first_items(age + 1))
-  depreciation = lines.get(age)?.depreciation else 0
+  exact_value_left = schedule.value_after(asset, lines.first_items(age + 1))
+  cost = precision.round(asset.cost)
+  value_before = precision.round(schedule.value_after(asset, lines.first_items(age)))
+  value_left = precision.round(exact_value_left)
+  depreciation = value_before - value_left
   proof schedule.first_lines_are_before(year, lines, min(age, lines.size))
   proof schedule.first_lines_are_before(year + 1, lines, min(age + 1, lines.size))
 
   // The year as it would be with no disposal.
   (opening, added, opening_cost): (Money, Money, Money) = if age == 0 {
-    (0, asset.cost, 0)
+    (0, cost, 0)
   } else {
-    (value_before, 0, asset.cost)
+    (value_before, 0, cost)
   }
 
   var row = Row {
@@ -83,12 +88,12 @@ fn row_for(entry: Entry, year: time.Year) -> Row {
       proceeds: 0,
       gain: 0,
     },
-    cost: Account { opening: opening_cost, added, disposed: 0, closing: asset.cost },
+    cost: Account { opening: opening_cost, added, disposed: 0, closing: cost },
     accumulated: Account {
-      opening: asset.cost - value_before,
+      opening: cost - value_before,
       added: depreciation,
       disposed: 0,
-      closing: asset.cost - value_left,
+      closing: cost - value_left,
     },
   }
 
@@ -97,8 +102,8 @@ fn row_for(entry: Entry, year: time.Year) -> Row {
     row.figures.disposed = replace(edit row.figures.closing, 0)
     row.cost.disposed = replace(edit row.cost.closing, 0)
     row.accumulated.disposed = replace(edit row.accumulated.closing, 0)
-    row.figures.proceeds = disposal.proceeds
-    row.figures.gain = disposal.gain(value_left)
+    row.figures.proceeds = precision.round(disposal.proceeds)
+    row.figures.gain = precision.round(disposal.gain(exact_value_left))
   }
 
   row
@@ -118,7 +123,7 @@ fn account_of(rows: [Row], share: fn(Row) -> Account<Money>) -> Account<i128> {
 }
 
 // Returns a row for each asset that's on the books in `year`, in the same order, and their totals.
-pub fn close(entries: [Entry], year: time.Year) -> Books {
+pub fn close(entries: [Entry], year: time.Year, precision: Precision = :cents) -> Books {
   claim result.year == year and are_rows_of(result.rows, entries, year)
   claim result.has_exact_totals()
 
@@ -145,7 +150,7 @@ pub fn close(entries: [Entry], year: time.Year) -> Books {
     invariant rows.sum(row => row.cost.closing.units)
       == entries[..at].sum(each => cost_held(each, year + 1))
 
-    if is_on_books(entry, year) { rows.push(row_for(entry, year)) }
+    if is_on_books(entry, year) { rows.push(row_for(entry, year, precision)) }
   }
 
   total = Figures {
@@ -160,7 +165,7 @@ pub fn close(entries: [Entry], year: time.Year) -> Books {
 
   cost = account_of(rows, row => row.cost)
   accumulated = account_of(rows, row => row.accumulated)
-  books = Books { year, rows, total, cost, accumulated }
+  books = Books { year, precision, rows, total, cost, accumulated }
   proof sums_balance(books.rows)
   books
 }

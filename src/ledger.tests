@@ -1,12 +1,12 @@
 import ./register
 
-fn books(rows: Str, year: time.Year) -> Books {
-  close(register.read("asset,date,life,cost,salvage,rate,proceeds\n{rows}"), year)
+fn books(rows: Str, year: time.Year, precision: Precision = :cents) -> Books {
+  close(register.read("asset,date,life,cost,salvage,rate,proceeds\n{rows}"), year, precision)
 }
 
 // Lists the only asset's opening, added, depreciation, disposed, closing, proceeds and gain.
-fn figures(rows: Str, year: time.Year) -> List<Money> {
-  [row] = books(rows, year).rows else panic("one asset")
+fn figures(rows: Str, year: time.Year, precision: Precision = :cents) -> List<Money> {
+  [row] = books(rows, year, precision).rows else panic("one asset")
   Figures { opening, added, depreciation, disposed, closing, proceeds, gain } = row.figures
   [opening, added, depreciation, disposed, closing, proceeds, gain]
 }
@@ -53,4 +53,32 @@ test "totals are exact beyond the largest amount, and below the largest loss" {
 
   total = books(rows.join(""), 2026).total
   expect total.added == 3 * i128(Int.max_value()) and total.gain == -total.added
+}
+
+// To the cent, it goes from 100.40 to 79.60, 58.80 and 38.00, by 20.80 a year.
+const stool = "Stool,2026-01-01,3,100.40,38,0%,\n"
+
+test "in whole units, depreciation gives way only where the nearest wouldn't balance" {
+  expect figures(stool, 2026, :whole) == [0, 100, 20, 0, 80, 0, 0]
+  expect figures(stool, 2027, :whole) == [80, 0, 21, 0, 59, 0, 0]
+  expect figures(stool, 2028, :whole) == [59, 0, 21, 0, 38, 0, 0]
+  expect figures(stool + "Stool,2027-01-01,,,,,0", 2027, :whole) == [80, 0, 0, 80, 0, 0, -80]
+  expect figures("Pin,2026-01-01,1,0.50,0.49,0%,", 2026, :whole) == [0, 1, 1, 0, 0, 0, 0]
+}
+
+test "in whole units, cost less accumulated depreciation is still the value" {
+  expect books(stool, 2026, :whole).accumulated
+    == Account { opening: 0, added: 20_00, disposed: 0, closing: 20_00 }
+
+  // Half a year takes it to 69.20, with 31.20 written off in all.
+  sold = books(stool + "Stool,2027-07-01,,,,,0", 2027, :whole)
+  expect sold.total.depreciation == 11_00 and sold.total.disposed == 69_00
+  expect sold.cost == Account { opening: 100_00, added: 0, disposed: 100_00, closing: 0 }
+  expect sold.accumulated == Account { opening: 20_00, added: 11_00, disposed: 31_00, closing: 0 }
+}
+
+test "in whole units, a gain or a loss is rounded on its own" {
+  expect figures(stool + "Stool,2026-01-01,,,,,200.60", 2026, :whole)
+    == [0, 100, 0, 100, 0, 201, 100]
+  expect figures(stool + "Stool,2030-01-01,,,,,7.50", 2030, :whole) == [38, 0, 0, 38, 0, 8, -31]
 }

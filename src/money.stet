@@ -13,7 +13,7 @@ pub spec fn rounded(numerator: Int, denominator: Int) -> Int {
   if denominator > 0 { (2 * numerator + denominator) / (2 * denominator) } else { 0 }
 }
 
-// Returns a fraction of an amount, to the nearest cent. This is the program's only rounding.
+// Returns a fraction of an amount, to the nearest cent. This is a schedule's only rounding.
 pub fn share(amount: Amount, part: Int, whole: Int) -> Amount {
   require 0 <= part <= whole and whole > 0
   claim result.units == rounded(amount.units * part, whole)
@@ -27,3 +27,20 @@ expect share(100, 1, 3) == 33.33
 expect share(100, 2, 3) == 66.67
 expect share(0.05, 1, 2) == 0.03
 expect share(92233720368547758.07, 12, 12) == 92233720368547758.07
+
+// How finely a year report gives its amounts.
+pub type Precision = cents | whole
+
+// Returns the nearest amount at this precision. A half goes up, and a loss is rounded by its size.
+pub fn Precision.round(self, amount: Money) -> Money {
+  match self {
+    :cents => amount
+    :whole => amount.round(0, :half_up) else never  // The largest amount ends in .07, so it fits.
+  }
+}
+
+test "whole units are the nearest, and a half goes away from zero" {
+  amounts: List<Money> = [100.49, 100.50, 101.50, -0.30, -100.49, -100.50, 92233720368547758.07]
+  expect amounts.map(amount => Precision.whole.round(amount))
+    == [100, 101, 102, 0, -100, -101, 92233720368547758]
+}
