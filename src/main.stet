@@ -7,6 +7,7 @@ import system
 import time
 import ./entry { Entry }
 import ./ledger
+import ./money { Precision }
 import ./register
 import ./report
 
@@ -25,10 +26,14 @@ import ./report
 //
 // To close a year, give --year. The report has each asset's opening value, additions, depreciation,
 // disposal and closing value, their totals, and the cost and accumulated depreciation accounts.
+//
+// Add --whole for that report in whole currency units. Each asset's amounts are rounded to the
+// nearest, and then added up. Where that wouldn't balance, depreciation is rounded the other way.
 data Options {
   file: cli.FileOrDash,  // the assets, or - for standard input
   year: FourDigits?,     // print that year's report in place of the schedules
-}
+  whole: Bool,           // show that report in whole units, with no cents
+} where year is not none or not whole, "--whole needs --year"
 
 Options is cli.Cli { file as "FILE", year as "--year YYYY" }
 
@@ -73,12 +78,12 @@ fn print_schedules(entries: [Entry]) {
   )
 }
 
-fn print_year(entries: [Entry], year: time.Year) {
+fn print_year(entries: [Entry], year: time.Year, precision: Precision) {
   claim if succeeds {
-    io.printed() == report.year_report(ledger.close(entries, year)).bytes
+    io.printed() == report.year_report(ledger.close(entries, year, precision)).bytes
   }
 
-  io.with_stdout(print => print(report.year_report(ledger.close(entries, year))))
+  io.with_stdout(print => print(report.year_report(ledger.close(entries, year, precision))))
 }
 
 fn main() -> u8 {
@@ -88,17 +93,19 @@ fn main() -> u8 {
     last register.read returned accepted and accepted == entries
   }
 
-  claim before print_year(entries, _) {
+  claim before print_year(entries, _, _) {
     last register.read returned accepted and accepted == entries
   }
 
-  // The command line chooses which of the two is printed, and for which year.
+  // The command line chooses which of the two is printed, for which year and how finely.
   claim before print_schedules(_) {
     last cli.read<Options> returned options and options.year is none
   }
 
-  claim before print_year(_, year) {
-    last cli.read<Options> returned options and options.year?.year == year
+  claim before print_year(_, year, precision) {
+    last cli.read<Options> returned options
+      and options.year?.year == year
+      and options.whole == (precision is :whole)
   }
 
   claim print_schedules.calls.size + print_year.calls.size <= 1
@@ -142,7 +149,7 @@ fn main() -> u8 {
 
   {
     if options.year is some(chosen) {
-      print_year(entries, chosen.year)
+      print_year(entries, chosen.year, if options.whole { :whole } else { :cents })
     } else {
       print_schedules(entries)
     }

@@ -250,6 +250,198 @@ test "a year with no assets still has its total and its accounts" with scenarios
   })
 }
 
+test "--whole prints the year report in whole units" with scenarios {
+  input = """
+    asset,date,life,cost,salvage,rate,proceeds
+    Van,2024-07-15,5,30000,3000,40%,
+    Van,2026-04-01,3,,,,
+    Laptop,2026-03-05,3,1799.99,0,50%,
+    Desk,2019-01-10,5,640.25,50.25,40%,
+
+    """
+  stdout = """
+    Year 2026
+    Asset   Opening  Added  Depreciation  Disposed  Closing  Proceeds  Gain
+    Van      14,400      0         7,166         0    7,234         0     0
+    Laptop        0  1,800           750         0    1,050         0     0
+    Desk         50      0             0         0       50         0     0
+    Total    14,450  1,800         7,916         0    8,334         0     0
+
+    Account                   Opening  Added  Disposed  Closing
+    Cost                       30,640  1,800         0   32,440
+    Accumulated depreciation   16,190  7,916         0   24,106
+
+    """
+  with_tool(() => {
+    expect run_command("--year 2026 --whole -", input) == CommandResult { stdout }
+  })
+}
+
+test "a half goes up, and --whole can come first" with scenarios {
+  input = """
+    asset,date,life,cost,salvage,rate
+    Press,2026-01-01,10,1002.50,0,20%
+    Lathe,2026-01-01,10,2000.49,0,20%
+    Pen,2026-01-01,2,0.40,0,50%
+
+    """
+  stdout = """
+    Year 2026
+    Asset  Opening  Added  Depreciation  Disposed  Closing  Proceeds  Gain
+    Press        0  1,003           201         0      802         0     0
+    Lathe        0  2,000           400         0    1,600         0     0
+    Pen          0      0             0         0        0         0     0
+    Total        0  3,003           601         0    2,402         0     0
+
+    Account                   Opening  Added  Disposed  Closing
+    Cost                            0  3,003         0    3,003
+    Accumulated depreciation        0    601         0      601
+
+    """
+  with_tool(() => {
+    expect run_command("--whole --year 2026 -", input) == CommandResult { stdout }
+  })
+}
+
+test "whole totals add up the assets' rounded amounts" with scenarios {
+  input = """
+    asset,date,life,cost,salvage,rate
+    Chair 1,2026-01-05,10,100.40,0,20%
+    Chair 2,2026-01-05,10,100.40,0,20%
+    Chair 3,2026-01-05,10,100.40,0,20%
+
+    """
+  stdout = """
+    Year 2026
+    Asset    Opening  Added  Depreciation  Disposed  Closing  Proceeds  Gain
+    Chair 1        0    100            20         0       80         0     0
+    Chair 2        0    100            20         0       80         0     0
+    Chair 3        0    100            20         0       80         0     0
+    Total          0    300            60         0      240         0     0
+
+    Account                   Opening  Added  Disposed  Closing
+    Cost                            0    300         0      300
+    Accumulated depreciation        0     60         0       60
+
+    """
+  with_tool(() => {
+    expect run_command("--year 2026 --whole -", input) == CommandResult { stdout }
+  })
+}
+
+test "a whole loss is rounded by its size, and 0 has no minus sign" with scenarios {
+  input = """
+    asset,date,life,cost,salvage,rate,proceeds
+    Truck,2020-01-01,5,20000.50,1000.50,40%,
+    Truck,2026-05-10,,,,,900
+    Trailer,2020-01-01,5,5000.30,500.30,40%,
+    Trailer,2026-06-01,,,,,500
+    Van,2024-07-15,5,30000,3000,40%,
+    Van,2026-10-20,,,,,12000.75
+
+    """
+  stdout = """
+    Year 2026
+    Asset    Opening  Added  Depreciation  Disposed  Closing  Proceeds   Gain
+    Truck      1,001      0             0     1,001        0       900   -101
+    Trailer      500      0             0       500        0       500      0
+    Van       14,400      0         4,320    10,080        0    12,001  1,921
+    Total     15,901      0         4,320    11,581        0    13,401  1,820
+
+    Account                   Opening  Added  Disposed  Closing
+    Cost                       55,001      0    55,001        0
+    Accumulated depreciation   39,100  4,320    43,420        0
+
+    """
+  with_tool(() => {
+    expect run_command("--year 2026 --whole -", input) == CommandResult { stdout }
+  })
+}
+
+test "a year with no assets has whole zeros" with scenarios {
+  input = """
+    asset,date,life,cost,salvage,rate
+    Van,2024-07-15,5,30000,3000,40%
+
+    """
+  stdout = """
+    Year 2023
+    Asset  Opening  Added  Depreciation  Disposed  Closing  Proceeds  Gain
+    Total        0      0             0         0        0         0     0
+
+    Account                   Opening  Added  Disposed  Closing
+    Cost                            0      0         0        0
+    Accumulated depreciation        0      0         0        0
+
+    """
+  with_tool(() => {
+    expect run_command("--year 2023 --whole -", input) == CommandResult { stdout }
+  })
+}
+
+test "whole totals are exact beyond the largest amount" with scenarios {
+  input = """
+    asset,date,life,cost,salvage,rate
+    Dam,2026-01-01,1,92233720368547758.07,0,100%
+    Port,2026-01-01,1,92233720368547758.07,0,100%
+
+    """
+  stdout = """
+    Year 2026
+    Asset  Opening                    Added             Depreciation  Disposed  Closing  Proceeds  Gain
+    Dam          0   92,233,720,368,547,758   92,233,720,368,547,758         0        0         0     0
+    Port         0   92,233,720,368,547,758   92,233,720,368,547,758         0        0         0     0
+    Total        0  184,467,440,737,095,516  184,467,440,737,095,516         0        0         0     0
+
+    Account                   Opening                    Added  Disposed                  Closing
+    Cost                            0  184,467,440,737,095,516         0  184,467,440,737,095,516
+    Accumulated depreciation        0  184,467,440,737,095,516         0  184,467,440,737,095,516
+
+    """
+  with_tool(() => {
+    expect run_command("--year 2026 --whole -", input) == CommandResult { stdout }
+  })
+}
+
+// The depreciation is 20.80, but 100 less 21 wouldn't be 80.
+test "a report in whole units still balances" with scenarios {
+  input = """
+    asset,date,life,cost,salvage,rate
+    Stool,2026-01-01,3,100.40,38,0%
+
+    """
+  stdout = """
+    Year 2026
+    Asset  Opening  Added  Depreciation  Disposed  Closing  Proceeds  Gain
+    Stool        0    100            20         0       80         0     0
+    Total        0    100            20         0       80         0     0
+
+    Account                   Opening  Added  Disposed  Closing
+    Cost                            0    100         0      100
+    Accumulated depreciation        0     20         0       20
+
+    """
+  with_tool(() => {
+    expect run_command("--year 2026 --whole -", input) == CommandResult { stdout }
+  })
+}
+
+test "--whole without --year is a wrong command line, whatever the file" with scenarios {
+  stderr = "depreciate: --whole needs --year (see --help)\n"
+  with_tool(() => {
+    expect run_command("--whole assets.csv") == CommandResult { exit_code: 2, stderr }
+    expect run_command("--whole missing.csv") == CommandResult { exit_code: 2, stderr }
+  })
+}
+
+test "--whole doesn't round away a mistake in the file" with scenarios {
+  input = header + "Van,2024-07-15,5,30000,3000,40%\nSafe,2027-02-01,5,800.20,800.40,40%\n"
+  stderr = "depreciate: line 3: salvage, 800.40, is more than the cost, 800.20\n"
+  with_tool(() => {
+    expect run_command("--year 2026 --whole -", input) == CommandResult { exit_code: 1, stderr }
+  })
+}
+
 test "a year that isn't four digits is a wrong command line" with scenarios {
   stderr = "depreciate: --year must be four digits, such as 2026 (see --help)\n"
   with_tool(() => {
@@ -300,6 +492,7 @@ test "the file is required, and the help shows its layout" with scenarios {
     expect help.contains(header)
       and help.contains("proceeds column")
       and help.contains("--year YYYY")
+      and help.contains("Add --whole")
   })
 }
 

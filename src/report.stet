@@ -1,7 +1,7 @@
 // Lays out a schedule or a year report for a person to read.
 import printf
 import unicode
-import ./money { Amount, Money }
+import ./money { Amount, Money, Precision }
 import ./entry { Disposal, Entry }
 import ./ledger { Account, Books, Figures }
 import ./schedule
@@ -12,6 +12,14 @@ fn money_text(amount: Money) -> Text { amount.text().with_commas() }
 fn cents_text(cents: i128) -> Text {
   sign = if cents < 0 { "-" } else { "" }
   "{sign}{(cents / 100).abs()}.{Int(cents % 100).abs().zero_pad(2)}".with_commas()
+}
+
+// Writes an amount of a year report, which is in cents and has been rounded to `precision`.
+fn figure_text(cents: i128, precision: Precision) -> Text {
+  match precision {
+    :cents => cents_text(cents)
+    :whole => "{cents / 100}".with_commas()
+  }
 }
 
 fn life_text(months: Int) -> Text {
@@ -75,8 +83,9 @@ fn figure_cells<T: Copy>(name: Str, figures: Figures<T>, text: fn(T) -> Text) ->
   [Text(name)] + [opening, added, depreciation, disposed, closing, proceeds, gain].map(text)
 }
 
-fn account_cells(name: Str, account: Account<i128>) -> List<Text> {
-  [Text(name)] + [account.opening, account.added, account.disposed, account.closing].map(cents_text)
+fn account_cells(name: Str, account: Account<i128>, precision: Precision) -> List<Text> {
+  Account { opening, added, disposed, closing } = account
+  [Text(name)] + [opening, added, disposed, closing].map(cents => figure_text(cents, precision))
 }
 
 // Lays out rows that each have a name and then amounts.
@@ -86,18 +95,20 @@ fn amounts_table(rows: [List<Text>]) -> Text {
 
 // Returns the year, a table of the assets with their total, and a table of the two accounts.
 pub fn year_report(books: Books) -> Text {
+  precision = books.precision
   var assets: List<List<Text>> = [
     ["Asset", "Opening", "Added", "Depreciation", "Disposed", "Closing", "Proceeds", "Gain"],
   ]
   for row in books.rows {
-    assets.push(figure_cells(printf.replace_control_chars(row.name), row.figures, money_text))
+    name = printf.replace_control_chars(row.name)
+    assets.push(figure_cells(name, row.figures, amount => figure_text(amount.units, precision)))
   }
 
-  assets.push(figure_cells("Total", books.total, cents_text))
+  assets.push(figure_cells("Total", books.total, cents => figure_text(cents, precision)))
   accounts: List<List<Text>> = [
     ["Account", "Opening", "Added", "Disposed", "Closing"],
-    account_cells("Cost", books.cost),
-    account_cells("Accumulated depreciation", books.accumulated),
+    account_cells("Cost", books.cost, precision),
+    account_cells("Accumulated depreciation", books.accumulated, precision),
   ]
 
   "Year {books.year.zero_pad(4)}\n{amounts_table(assets)}\n{amounts_table(accounts)}"
