@@ -3,6 +3,7 @@
 import random
 import sim
 import ./ledger
+import ./money { Precision }
 import ./register
 import ./report
 
@@ -377,21 +378,42 @@ test "a few cents match the model, where rounding and ties matter most" {
   expect_as_modeled([case])
 }
 
-fn printed_report(file: Str, year: Int) -> List<Text> {
-  text = report.year_report(ledger.close(register.read(file), year))
+fn printed_report(file: Str, year: Int, precision: Precision) -> List<Text> {
+  text = report.year_report(ledger.close(register.read(file), year, precision))
   text.lines().map(line => line.words().list().join(" "))
 }
 
-fn amounts_line(name: Str, amounts: [i128]) -> Text {
-  "{name} {amounts.map(cents => dollars(cents)).join(" ")}"
+fn amounts_line(name: Str, amounts: [i128], precision: Precision) -> Text {
+  shown = amounts.map(cents => {
+    if precision is :whole { Text(dollars(cents).trim_suffix(".00")) } else { dollars(cents) }
+  })
+
+  "{name} {shown.join(" ")}"
+}
+
+fn whole(cents: i128) -> i128 {
+  if cents < 0 { -whole(-cents) } else { nearest(cents, 100) * 100 }
+}
+
+// Rounds each amount of a row. If it then doesn't balance, depreciation is rounded the other way.
+fn whole_row(exact: [i128]) -> List<i128> {
+  var row = exact.map(cents => whole(cents))
+  if row[0] + row[1] - row[2] - row[3] != row[4] {
+    row[2] += if row[2] > exact[2] { -100 } else { 100 }
+  }
+
+  row
 }
 
 // Keeps the books from 2020 on, as a bookkeeper would: each year starts from the balances that the
 // last one left, and posts its purchases, depreciation and disposals. Returns each year's report.
-fn expected_reports(assets: [Listed], count: Int) -> List<List<Text>> {
+fn expected_reports(assets: [Listed], count: Int, precision: Precision) -> List<List<Text>> {
   schedules = assets.map(asset => expected_years(asset))
   var reports = List<List<Text>>(), values: List<Int?> = assets.map(_ => none)
   var cost: i128 = 0, accumulated: i128 = 0
+
+  // What has been posted to the two accounts for each asset.
+  var bought = assets.map(_ => i128(0)), written_off = assets.map(_ => i128(0))
   for year in 2020..2020 + count {
     var lines: List<Text> = [
       "Year {year}",
@@ -410,17 +432,25 @@ fn expected_reports(assets: [Listed], count: Int) -> List<List<Text>> {
       if asset.disposal is some(disposed) and 2020 + disposed.month / 12 == year {
         row = [opening, added, depreciation, left, 0, disposed.proceeds, disposed.proceeds - left]
         values[at] = none
-        cost_out += asset.cost()
-        accumulated_out += schedules[at].sum(each => each.amount)
+      }
+
+      if precision is :whole { row = whole_row(row) }
+      bought[at] += row[1]
+      written_off[at] += row[2]
+      if values[at] is none {
+        cost_out += bought[at]
+        accumulated_out += written_off[at]
       }
 
       for column, cents in row { total[column] += cents }
-      lines.push(amounts_line(asset.name, row))
+      lines.push(amounts_line(asset.name, row, precision))
     }
 
-    lines += [amounts_line("Total", total), "", "Account Opening Added Disposed Closing"]
-    lines.push(post("Cost", edit cost, total[1], cost_out))
-    lines.push(post("Accumulated depreciation", edit accumulated, total[2], accumulated_out))
+    lines += [amounts_line("Total", total, precision), "", "Account Opening Added Disposed Closing"]
+    lines.push(post("Cost", edit cost, total[1], cost_out, precision))
+    lines.push(
+      post("Accumulated depreciation", edit accumulated, total[2], accumulated_out, precision)
+    )
     reports.push(lines)
   }
 
@@ -428,20 +458,41 @@ fn expected_reports(assets: [Listed], count: Int) -> List<List<Text>> {
 }
 
 // Moves an account's balance on by a year, and returns its line.
-fn post(name: Str, edit balance: i128, added: i128, disposed: i128) -> Text {
+fn post(name: Str, edit balance: i128, added: i128, disposed: i128, precision: Precision) -> Text {
   opening = balance
   balance += added - disposed
-  amounts_line(name, [opening, added, disposed, balance])
+  amounts_line(name, [opening, added, disposed, balance], precision)
 }
 
 const years_reported = 15
 
-test "each year's report matches books that are carried forward" (cases: Cases, seed: u64) {
+fn expect_reports_as_modeled(cases: [Case], seed: u64, precision: Precision) {
   assets = listed(cases)
   file = file_of(assets, seed)
-  for age, lines in expected_reports(assets, years_reported) {
-    expect printed_report(file, 2020 + age) == lines
+  for age, lines in expected_reports(assets, years_reported, precision) {
+    expect printed_report(file, 2020 + age, precision) == lines
   }
+}
+
+test "each year's report matches books that are carried forward" (cases: Cases, seed: u64) {
+  expect_reports_as_modeled(cases, seed, :cents)
+}
+
+test "each year's report in whole units matches those books" (cases: Cases, seed: u64) {
+  expect_reports_as_modeled(cases, seed, :whole)
+}
+
+test "amounts at or near half a unit match the model in whole units" {
+  case = Case {
+    salvage: each(0, 49, 50),
+    above_salvage: each(1, 50, 100, 149, 300),
+    percent: each(0, 50),
+    start: 0,
+    life: 24,
+    sale: Sale { after: each(0, 18, 30), proceeds: each(0, 49, 150) },
+  }
+
+  expect_reports_as_modeled([case], 0, :whole)
 }
 
 // Every row of the model's files has its date second, and the header's isn't a date.
@@ -454,6 +505,8 @@ test "the rows that are dated after a year don't change its report" (cases: Case
   file = file_of(listed(cases), seed)
   year = 2019 + Sim.below(years_reported)
   until_then = file.lines().filter(row => not is_dated_after(year, row)).join("\n")
-  expect report.year_report(ledger.close(register.read(file), year))
-    == report.year_report(ledger.close(register.read(until_then), year))
+  for precision in Precision.all {
+    expect report.year_report(ledger.close(register.read(file), year, precision))
+      == report.year_report(ledger.close(register.read(until_then), year, precision))
+  }
 }

@@ -52,3 +52,9 @@ expect 'disposals at a loss' "$(grep -c '^Disposed .* a loss of 46,116,860,184,2
 expect 'rows in the year report' "$(grep -c '^A[0-9]' out)" 50000
 expect 'the total opening value and gain' "$(awk '/^Total/ { print $2, $8 }' out)" \
   '2,305,843,009,213,693,950,000.00 -1,152,921,504,606,846,975,000.00'
+
+# In whole units, each asset's last year is 4,611,686,018,427,387.90 to the cent.
+"$PROGRAM" --year 2019 --whole scrapped.csv > out
+expect 'rows in whole units' "$(grep -c '^A[0-9]' out)" 25000
+expect 'the total depreciation and closing value in whole units' \
+  "$(awk '/^Total/ { print $4, $6 }' out)" '115,292,150,460,684,700,000 0'
