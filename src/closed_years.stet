@@ -3,6 +3,7 @@
 part of register
 
 import ./ledger { are_alike_in, started_by }
+import ./money { Precision }
 
 // The rows that are dated in `year` or before it, in the file's order but without their lines.
 spec fn rows_until(rows: [Row], year: Int) -> [Row] {
@@ -17,10 +18,11 @@ pub proof fn later_rows_never_change_a_year(
   b_rows: [Row],
   b_entries: [Entry],
   year: time.Year,
+  precision: Precision,
 ) {
   require are_entries_of(a_rows, a_entries) and are_entries_of(b_rows, b_entries)
   require rows_until(a_rows, year) == rows_until(b_rows, year)
-  claim ledger.close(a_entries, year) == ledger.close(b_entries, year)
+  claim ledger.close(a_entries, year, precision) == ledger.close(b_entries, year, precision)
 
   a = started_by(a_entries, year)
   b = started_by(b_entries, year)
@@ -33,7 +35,7 @@ pub proof fn later_rows_never_change_a_year(
     later_rows_are_ignored(a_rows, a_entries, a[i], b_rows, b_entries, b[i], year + 1)
   }
 
-  ledger.alike_assets_close_alike(a_entries, b_entries, year)
+  ledger.alike_assets_close_alike(a_entries, b_entries, year, precision)
 }
 
 proof fn earlier_rows_are_shared(rows: [Row], others: [Row], year: Int) {

@@ -1,5 +1,5 @@
 // Closes a year: what happened in it to each asset, and to the two accounts that hold them all.
-part ledger_rules
+part ledger_rules, whole_units
 
 import time
 import ./entry { Entry }
@@ -45,15 +45,18 @@ fn is_on_books(entry: Entry, year: time.Year) -> Bool {
   entry.start.year <= year and not is_gone
 }
 
-// Only the cost and the values are rounded. Depreciation is the difference between them, since a
-// row or an account whose amounts were each rounded on their own might not balance.
+// Depreciation, the year's and the accumulated, is the difference between the rounded cost and
+// values. If it were rounded on its own, the row or the account might not balance.
 fn row_for(entry: Entry, year: time.Year, precision: Precision) -> Row {
   require is_on_books(entry, year)
-  claim is_row_of(result, entry, year)
+  claim is_row_of(result, entry, year, precision)
+  claim result.figures.depreciation >= 0
 
-  // The depreciation is the schedule's for that year, and nothing if it has no such line.
+  // To the cent, the depreciation is the schedule's for that year. It's nothing if there's no line.
   claim every line in schedule.build(entry.asset) {
-    if line.year == year { result.figures.depreciation == line.depreciation }
+    if line.year == year and precision is :cents {
+      result.figures.depreciation == line.depreciation
+    }
   }
 
   claim result.figures.depreciation == 0
@@ -124,31 +127,33 @@ fn account_of(rows: [Row], share: fn(Row) -> Account<Money>) -> Account<i128> {
 
 // Returns a row for each asset that's on the books in `year`, in the same order, and their totals.
 pub fn close(entries: [Entry], year: time.Year, precision: Precision = :cents) -> Books {
-  claim result.year == year and are_rows_of(result.rows, entries, year)
+  claim result.year == year and result.precision == precision
+  claim are_rows_of(result.rows, entries, year, precision)
   claim result.has_exact_totals()
+  claim every row in result.rows { row.figures.depreciation >= 0 }
 
-  // The report balances to the cent.
+  // The report balances exactly, at either precision.
   claim every row in result.rows { row.is_balanced() }
   claim result.is_balanced()
 
   // It opens and closes with what's held at each end of the year.
-  claim result.total.opening == entries.sum(entry => value_held(entry, year))
-  claim result.total.closing == entries.sum(entry => value_held(entry, year + 1))
-  claim result.cost.opening == entries.sum(entry => cost_held(entry, year))
-  claim result.cost.closing == entries.sum(entry => cost_held(entry, year + 1))
+  claim result.total.opening == entries.sum(entry => value_held(entry, year, precision))
+  claim result.total.closing == entries.sum(entry => value_held(entry, year + 1, precision))
+  claim result.cost.opening == entries.sum(entry => cost_held(entry, year, precision))
+  claim result.cost.closing == entries.sum(entry => cost_held(entry, year + 1, precision))
 
   var rows = List<Row>()
   for at, entry in entries {
-    invariant are_rows_of(rows, entries[..at], year)
+    invariant are_rows_of(rows, entries[..at], year, precision)
     invariant every row in rows { row.is_balanced() }
     invariant rows.sum(row => row.figures.opening.units)
-      == entries[..at].sum(each => value_held(each, year))
+      == entries[..at].sum(each => value_held(each, year, precision))
     invariant rows.sum(row => row.figures.closing.units)
-      == entries[..at].sum(each => value_held(each, year + 1))
+      == entries[..at].sum(each => value_held(each, year + 1, precision))
     invariant rows.sum(row => row.cost.opening.units)
-      == entries[..at].sum(each => cost_held(each, year))
+      == entries[..at].sum(each => cost_held(each, year, precision))
     invariant rows.sum(row => row.cost.closing.units)
-      == entries[..at].sum(each => cost_held(each, year + 1))
+      == entries[..at].sum(each => cost_held(each, year + 1, precision))
 
     if is_on_books(entry, year) { rows.push(row_for(entry, year, precision)) }
   }

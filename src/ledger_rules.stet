@@ -27,23 +27,24 @@ spec fn is_held(entry: Entry, year: Int) -> Bool {
   entry.start.year < year and not is_disposed_before(entry, year)
 }
 
-spec fn value_held(entry: Entry, year: Int) -> Int {
-  if is_held(entry, year) { value_entering(entry.asset, year) } else { 0 }
+spec fn value_held(entry: Entry, year: Int, precision: Precision) -> Int {
+  if is_held(entry, year) { precision.nearest(value_entering(entry.asset, year)) } else { 0 }
 }
 
-spec fn cost_held(entry: Entry, year: Int) -> Int {
-  if is_held(entry, year) { entry.asset.cost.units } else { 0 }
+spec fn cost_held(entry: Entry, year: Int, precision: Precision) -> Int {
+  if is_held(entry, year) { precision.nearest(entry.asset.cost.units) } else { 0 }
 }
 
 // Whether each of a row's figures is the one for this asset and year.
-spec fn is_row_of(row: Row, entry: Entry, year: Int) -> Bool {
+spec fn is_row_of(row: Row, entry: Entry, year: Int, precision: Precision) -> Bool {
   Row { name, figures, cost, accumulated } = row
-  whole_cost = entry.asset.cost.units
-  left = value_entering(entry.asset, year + 1)
+  whole_cost = precision.nearest(entry.asset.cost.units)
+  exact_left = value_entering(entry.asset, year + 1)
+  left = precision.nearest(exact_left)
   is_disposal_right = if entry.disposal is some(disposal) and disposal.date.year == year {
     figures.disposed.units == left
-      and figures.proceeds == disposal.proceeds
-      and figures.gain.units == disposal.proceeds.units - left
+      and figures.proceeds.units == precision.nearest(disposal.proceeds.units)
+      and figures.gain.units == precision.nearest(disposal.proceeds.units - exact_left)
       and cost.disposed.units == whole_cost
       and accumulated.disposed.units == whole_cost - left
   } else {
@@ -56,22 +57,24 @@ spec fn is_row_of(row: Row, entry: Entry, year: Int) -> Bool {
 
   name == entry.name
     and is_disposal_right
-    and figures.opening.units == value_held(entry, year)
+    and figures.opening.units == value_held(entry, year, precision)
     and figures.added.units == (if entry.start.year == year { whole_cost } else { 0 })
-    and figures.depreciation.units == value_entering(entry.asset, year) - left
-    and figures.closing.units == value_held(entry, year + 1)
-    and cost.opening.units == cost_held(entry, year)
+    and figures.depreciation.units == precision.nearest(value_entering(entry.asset, year)) - left
+    and figures.closing.units == value_held(entry, year + 1, precision)
+    and cost.opening.units == cost_held(entry, year, precision)
     and cost.added == figures.added
-    and cost.closing.units == cost_held(entry, year + 1)
-    and accumulated.opening.units == cost_held(entry, year) - value_held(entry, year)
+    and cost.closing.units == cost_held(entry, year + 1, precision)
+    and accumulated.opening.units
+      == cost_held(entry, year, precision) - value_held(entry, year, precision)
     and accumulated.added == figures.depreciation
-    and accumulated.closing.units == cost_held(entry, year + 1) - value_held(entry, year + 1)
+    and accumulated.closing.units
+      == cost_held(entry, year + 1, precision) - value_held(entry, year + 1, precision)
 }
 
 // Whether there's one row for each asset that's listed, in the same order.
-spec fn are_rows_of(rows: [Row], entries: [Entry], year: Int) -> Bool {
+spec fn are_rows_of(rows: [Row], entries: [Entry], year: Int, precision: Precision) -> Bool {
   listed = listed_in(entries, year)
-  rows.size == listed.size and every i, row in rows { is_row_of(row, listed[i], year) }
+  rows.size == listed.size and every i, row in rows { is_row_of(row, listed[i], year, precision) }
 }
 
 spec fn Books.has_exact_totals(self) -> Bool {
@@ -131,11 +134,18 @@ proof fn sums_balance(rows: [Row]) {
   if not rows.is_empty() { sums_balance(rows[..rows.size - 1]) }
 }
 
-pub proof fn year_opens_as_the_last_closed(entries: [Entry], year: time.Year) {
+pub proof fn year_opens_as_the_last_closed(
+  entries: [Entry],
+  year: time.Year,
+  precision: Precision,
+) {
   require year < 9999
-  claim close(entries, year + 1).total.opening == close(entries, year).total.closing
-  claim close(entries, year + 1).cost.opening == close(entries, year).cost.closing
-  claim close(entries, year + 1).accumulated.opening == close(entries, year).accumulated.closing
+  claim close(entries, year + 1, precision).total.opening
+    == close(entries, year, precision).total.closing
+  claim close(entries, year + 1, precision).cost.opening
+    == close(entries, year, precision).cost.closing
+  claim close(entries, year + 1, precision).accumulated.opening
+    == close(entries, year, precision).accumulated.closing
 }
 
 // Whether `other` has the entry's disposal too, if that's before `year`.
@@ -164,14 +174,19 @@ pub spec fn started_by(entries: [Entry], year: Int) -> [Entry] {
   entries.filter(entry => entry.start.year <= year)
 }
 
-pub proof fn alike_assets_close_alike(a: [Entry], b: [Entry], year: time.Year) {
+pub proof fn alike_assets_close_alike(
+  a: [Entry],
+  b: [Entry],
+  year: time.Year,
+  precision: Precision,
+) {
   require are_all_alike_in(started_by(a, year), started_by(b, year), year)
-  claim close(a, year) == close(b, year)
+  claim close(a, year, precision) == close(b, year, precision)
 
   listed_have_started(a, year)
   listed_have_started(b, year)
   alike_assets_are_listed_alike(started_by(a, year), started_by(b, year), year)
-  prove close(a, year).rows == close(b, year).rows
+  prove close(a, year, precision).rows == close(b, year, precision).rows
 }
 
 proof fn listed_have_started(entries: [Entry], year: Int) {

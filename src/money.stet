@@ -31,8 +31,16 @@ expect share(92233720368547758.07, 12, 12) == 92233720368547758.07
 // How finely a year report gives its amounts.
 pub type Precision = cents | whole
 
+// What an amount in cents comes to at this precision.
+pub spec fn Precision.nearest(self, cents: Int) -> Int {
+  if self is :cents { return cents }
+  if cents < 0 { -100 * rounded(-cents, 100) } else { 100 * rounded(cents, 100) }
+}
+
 // Returns the nearest amount at this precision. A half goes up, and a loss is rounded by its size.
 pub fn Precision.round(self, amount: Money) -> Money {
+  claim result.units == @nearest(amount.units)
+
   match self {
     :cents => amount
     :whole => amount.round(0, :half_up) else never  // The largest amount ends in .07, so it fits.
