@@ -2,7 +2,7 @@
 
 Prints a depreciation schedule for each asset in a file. A schedule starts with declining balance,
 switches to straight line when that writes off more, and ends exactly at salvage value. It also
-records disposals, and prints a report for closing a year.
+records disposals, and prints a report for closing a year, to the cent or in whole units.
 
 ## Running it
 Build it with `stet build`, which writes tmp/main. Save this as assets.csv:
@@ -94,6 +94,31 @@ year, in the file's order. Where nothing applies, a column has 0.00.
 The second table has the two ledger accounts. The year's depreciation is added to the second, and a
 disposal takes out the asset's whole cost and all its depreciation. Totals are exact, however large.
 
+## Whole units
+`tmp/main --year 2026 --whole assets.csv` prints the same report in whole currency units, for
+accounts and tax returns. The options can come in either order, but `--whole` without `--year` is a
+wrong command line. The file can still have cents, and depreciation is still worked out to the cent.
+
+    Year 2026
+    Asset   Opening  Added  Depreciation  Disposed  Closing  Proceeds    Gain
+    Van      14,400      0         4,320    10,080        0     9,000  -1,080
+    Laptop        0  1,800           750         0    1,050         0       0
+    Total    14,400  1,800         5,070    10,080    1,050     9,000  -1,080
+
+    Account                   Opening  Added  Disposed  Closing
+    Cost                       30,000  1,800    30,000    1,800
+    Accumulated depreciation   15,600  5,070    19,920      750
+
+- Each asset's amounts are rounded to the nearest unit, with a half going up. A loss is rounded by
+  its size, so -100.50 is shown as -101, and -0.30 as 0.
+- The total and the two accounts add up the assets' rounded amounts. Three assets that cost 100.40
+  each make 300.
+- **The report still balances.** Where the nearest unit wouldn't, an asset's depreciation is rounded
+  the other way. If 100.40 loses 20.80 and closes at 79.60, the row shows 100, 20 and 80. Likewise,
+  its accumulated depreciation is its rounded cost less its rounded value.
+- A gain is rounded on its own, so it can be a unit away from the proceeds less the disposed value
+  that are shown.
+
 ## How it counts
 - **Years** are calendar years, and partial years are counted in whole months. The month of a start
   or a revision counts in full, whatever the day. The month of a disposal doesn't count, and a year
@@ -118,12 +143,16 @@ disposal takes out the asset's whole cost and all its depreciation. Totals are e
 - Each year's months, method and amount follow "How it counts", so the switch comes in the first
   year that straight line writes off more over the same months.
 
-**Year reports.** For every year and any assets, these hold of the figures, before they're laid out:
-- The rows are the assets that "Closing a year" says, in order, each with the figures that it gives.
-  The totals and the two accounts are exact sums over those assets.
+**Year reports.** For every year and any assets, these hold of the figures, to the cent or in whole
+units, before they're laid out:
+- The rows are the assets that "Closing a year" says, in order, each with the figures that it gives,
+  rounded as "Whole units" says if that's asked for. The totals and the two accounts are exact sums
+  over those assets.
 - In every row and the total, opening plus added, less depreciation and disposed, is closing. Each
   account balances too, and cost less accumulated depreciation is the total value at both ends.
 - Each year's total and accounts open with what the year before closed with.
+- In whole units, the same assets are listed, and no amount in a row is a unit or more from the one
+  to the cent. All but depreciation are the nearest unit, and depreciation is never negative.
 
 **Files.** These proofs start from the file's rows, once they've been split into cells. For every
 file that's accepted:
@@ -142,7 +171,8 @@ file that's accepted:
 
 **The command.**
 - No schedule or report is printed until the whole file has been accepted. Then it prints only the
-  report for the year that `--year` gave, or without that, each asset's section once and in order.
+  report for the year that `--year` gave, in whole units just if `--whole` was given. Without
+  `--year`, it prints only each asset's section, once and in order.
 - It exits with 1 if the file is refused. Once the file is accepted, it exits with 3 if printing
   reports a failure, and otherwise with 0.
 - Nothing can overflow or panic, whatever is in the file. It can still run out of memory, since it
@@ -156,7 +186,7 @@ file that's accepted:
 - That a second disposal is refused even if it repeats the first exactly.
 - The text of a section or a year report: its headings, its figures and its columns, and the gain
   or loss that's shown under a schedule.
-- Reading the four digits of `--year`.
+- Reading the four digits of `--year`, and refusing `--whole` without it.
 - The words and line numbers of messages, exit codes 2 and 141, and that a full disk is reported.
 
 Printed schedules and year reports are compared with worked examples, and with a separate plain
