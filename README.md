@@ -145,14 +145,14 @@ wrong command line. The file can still have cents, and depreciation is still wor
 
 **Year reports.** For every year and any assets, these hold of the figures, to the cent or in whole
 units, before they're laid out:
-- The rows are the assets that "Closing a year" says, in order, each with the figures that it gives,
-  rounded as "Whole units" says if that's asked for. The totals and the two accounts are exact sums
-  over those assets.
+- The assets that are listed, their order and their figures follow "Closing a year", and any
+  rounding follows "Whole units". The total and the two accounts add up those figures exactly.
 - In every row and the total, opening plus added, less depreciation and disposed, is closing. Each
   account balances too, and cost less accumulated depreciation is the total value at both ends.
 - Each year's total and accounts open with what the year before closed with.
-- In whole units, the same assets are listed, and no amount in a row is a unit or more from the one
-  to the cent. All but depreciation are the nearest unit, and depreciation is never negative.
+- In whole units, the same assets are listed as to the cent. An asset's depreciation is less than a
+  unit off and never negative, and its other amounts are the nearest unit. The total and the two
+  accounts add up every asset's rounding, so they can be many units off.
 
 **Files.** These proofs start from the file's rows, once they've been split into cells. For every
 file that's accepted:
@@ -163,30 +163,32 @@ file that's accepted:
   the one from its latest revision so far, by date and not by its place in the file.
 - Every disposal goes to the asset that it names, with the date and proceeds that are written there,
   and no other row has proceeds. It isn't before the asset's start, and is after all its revisions.
-- If the file is still accepted with one more revision or disposal, that asset's lines for the years
-  before that row's stay the same, and so does every other asset's whole schedule. That holds
-  whether it's dated before, between or after the other revisions, and however the rows are ordered.
+- Adding a revision or a disposal changes no earlier year and no other asset's schedule, if the file
+  is still accepted. That holds whether it's dated before, between or after the other revisions, and
+  however the rows are ordered.
 - Adding, changing or removing rows that are dated after a year leaves all of that year's report
   figures the same, if the file is still accepted.
 
 **The command.**
-- No schedule or report is printed until the whole file has been accepted. Then it prints only the
-  report for the year that `--year` gave, in whole units just if `--whole` was given. Without
-  `--year`, it prints only each asset's section, once and in order.
-- It exits with 1 if the file is refused. Once the file is accepted, it exits with 3 if printing
-  reports a failure, and otherwise with 0.
+- No schedule or report is printed until the whole file has been accepted.
+- It exits with 1 if the file is refused, and with 0 or 3 if it's accepted.
+- For an accepted file, 0 means that all the output was printed with no failure reported. With
+  `--year`, that's the year's report: in whole units with `--whole`, and otherwise to the cent.
+  Without `--year`, it's each asset's schedule, once and in order.
 - Nothing can overflow or panic, whatever is in the file. It can still run out of memory, since it
   holds the whole file.
 
 ## What's only tested
+- That it reads the file that the command line names.
 - Splitting the CSV into rows and cells: finding the columns, leaving out spaces and blank rows, and
   refusing stray quotes that would hide a row.
 - That a file with no mistakes is accepted. The rules for accepting one asset, revision or disposal
   are proved, but not that a whole file gets through.
 - That a second disposal is refused even if it repeats the first exactly.
-- The text of a section or a year report: its headings, its figures and its columns, and the gain
+- The text of a schedule or a year report: its headings, its figures and its columns, and the gain
   or loss that's shown under a schedule.
 - Reading the four digits of `--year`, and refusing `--whole` without it.
+- That it exits with 3 only when the output really couldn't be written.
 - The words and line numbers of messages, exit codes 2 and 141, and that a full disk is reported.
 
 Printed schedules and year reports are compared with worked examples, and with a separate plain
