@@ -444,8 +444,17 @@ spec fn are_entries_of(rows: [Row], entries: [Entry]) -> Bool {
     }
 }
 
+// Whether each line break, LF or CR, has an even number of quotes before it, and so is in no cell.
+spec fn are_line_breaks_unquoted(text: [u8]) -> Bool {
+  every at, byte in text {
+    if byte == '\n' or byte == '\r' { text[..at].count(each => each == '"') % 2 == 0 }
+  }
+}
+
 // Returns the assets in the file's order, or fails with BadFile.
 pub fn read(text: Str) -> List<Entry> {
+  // No quote joins two lines into one row.
+  claim if succeeds { are_line_breaks_unquoted(text) }
   claim if succeeds {
     read_rows(text) returns rows and are_entries_of(rows, result)
   }
