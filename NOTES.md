@@ -30,6 +30,8 @@
 9. Nothing is rounded to whole units without `--whole`. It never changes which files are accepted,
    or which assets a report lists.
 10. With `--whole`, no amount in an asset's row is off by a whole unit or more.
+11. In a file that's accepted, every line is a row of its own. No quote can hide a row, or give its
+    figures to another asset.
 
 ## Other rules
 - Assets are printed in the file's order. A file with only a header has no schedules, and succeeds.
@@ -44,15 +46,13 @@
 - An asset may be named `Total`. In a year report, the real total is the table's last row.
 - Proceeds of 0 count as proceeds, so they're a mistake on an asset's row or a revision's. So is a
   row with nothing but proceeds. A row with only an asset and a date is reported as lacking a life.
-- A row with only its ignored columns filled is skipped with no message, as a comment or a subtotal.
 - `--year` takes any year from 0000 to 9999.
 - Names match exactly, including case. Headings ignore case. Spaces around a cell are ignored, and
   so are blank rows, even above the header. Any other row needs as many cells as the header. Only
   the columns that are ignored can share a name.
 - Only plain spaces and tabs can be outside a cell's quotes. Lines end in LF or CR LF, not CR alone.
-- A quoted cell can have line breaks, unless it seems to hide a row, as two ditto marks (`"`) would.
-  The file is refused if such a cell has a date between commas or line breaks, and two or more of
-  its row's lines each have the commas for a whole row.
+- A quote with no other after it is reported as not closed, and a CR outside quotes as lacking its
+  LF. Any other line break in a cell is reported as that, ahead of any later fault in its row.
 - A number can't have a sign, an exponent, a currency or thousands separators. An amount has at most
   2 decimal places and is at most 92233720368547758.07. A rate has at most 10, not counting zeros
   at its end, and can be anything from 0% to 922337203.6854775807%.

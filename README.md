@@ -43,9 +43,17 @@ A row with a life but no cost, salvage or rate **revises** the named asset's lif
 Its life is the new whole life, counted from the asset's start. An asset can have any number of
 revisions. Each one's month has to be within both the life until then and the new life.
 
-A cell can have line breaks inside its quotes. A file is refused if stray quotes, such as ditto
-marks, seem to hide a row in such a cell. But **stray quotes can still hide a malformed row,** such
-as one that's short of cells or has a bad date, and that row is then left out with no message.
+**No cell may hold a line break,** LF or CR, even if it's properly quoted, since stray quotes could
+hide a row that way. That goes for the header, the ignored columns and rows that are otherwise
+blank, so a spreadsheet's note of several lines is refused too. The message names the line where the
+first such cell begins. Remove the stray quote, or put the cell on one line. A quoted cell on one
+line can have commas and doubled quotes.
+
+Some slips get no message:
+- **A row with only ignored columns filled is skipped.**
+- **A slip that leaves a valid row is read as written.** If the file is cut short inside its last
+  cell, proceeds of 9000 can be read as 90. In a row that's also a cell short, `9,000` is read as
+  two cells, 9 and 000.
 
 ## Disposals
 A row with only an asset, a date and proceeds **disposes** of that asset. It can be anywhere in the
@@ -154,6 +162,9 @@ units, before they're laid out:
   unit off and never negative, and its other amounts are the nearest unit. The total and the two
   accounts add up every asset's rounding, so they can be many units off.
 
+**Quotes.** In a file that's accepted, no line break, LF or CR, is inside quotes: each has an even
+number of quotes before it.
+
 **Files.** These proofs start from the file's rows, once they've been split into cells. For every
 file that's accepted:
 - Each asset's row gives one asset, in the file's order, with a name of its own and the date, life,
@@ -180,8 +191,8 @@ file that's accepted:
 
 ## What's only tested
 - That it reads the file that the command line names.
-- Splitting the CSV into rows and cells: finding the columns, leaving out spaces and blank rows, and
-  refusing stray quotes that would hide a row.
+- Splitting the CSV into rows and cells: making a row of each line, finding the columns, and leaving
+  out spaces and blank rows.
 - That a file with no mistakes is accepted. The rules for accepting one asset, revision or disposal
   are proved, but not that a whole file gets through.
 - That a second disposal is refused even if it repeats the first exactly.
@@ -194,5 +205,5 @@ file that's accepted:
 Printed schedules and year reports are compared with worked examples, and with a separate plain
 model on generated files. Those have up to four assets with their revisions and disposals scattered
 among them, rates with up to ten decimal places, and lives in years or months. Other generated files
-have stray quotes in their rows. Scripts in test/ run the built program on large files, the longest
-life and a full disk.
+have stray quotes and line breaks in their headers and rows. Scripts in test/ run the built program
+on large files, the longest life and a full disk.

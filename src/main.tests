@@ -586,7 +586,7 @@ test "the file is required, and the help shows its layout" with scenarios {
 
 test "a name can't forge a line or control the terminal" with scenarios {
   with_tool(() => {
-    input = header + "\"A\n2024\u{1b}[2J\",2024-01-01,1,1,0,0%\n"
+    input = header + "\"A\u{b}2024\u{1b}[2J\",2024-01-01,1,1,0,0%\n"
     shown = "A\u{fffd}2024\u{fffd}[2J"
     expect run_command("-", input).stdout.lines()[0] == shown
     expect run_command("--year 2024 -", input).stdout.lines()[2].starts_with("{shown}  ")

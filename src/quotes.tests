@@ -96,6 +96,11 @@ fn text_of(pieces: [Piece]) -> Text { pieces.map(piece => piece.text).join("") }
 
 fn quoted(cell: Str) -> Text { `"` + cell.replace(`"`, `""`) + `"` }
 
+fn refusal_at(line: Int) -> register.BadFile {
+  message = "a quoted cell has a line break; remove the stray quote, or put the cell on one line"
+  register.BadFile { mistakes: [Mistake { line, message }] }
+}
+
 // The cell is in any column of the first line or a later one, and anything at all comes after it.
 test "a cell with a line break is reported where it begins, before any later fault" (
   layout: Layout,
@@ -108,13 +113,10 @@ test "a cell with a line break is reported where it begins, before any later fau
   cells_before = sim.one_of([",", "x,", `"x,""", `]).repeat(Sim.below(width))
   cell = quoted(text_of(inside.0) + sim.one_of(["\n", "\r", "\r\n"]) + text_of(inside.1))
   file = rows[..at].join("") + cells_before + cell + text_of(rest)
-  message = "a quoted cell has a line break; remove the stray quote, or put the cell on one line"
-  expect register.read(file) fails register.BadFile {
-    mistakes: [Mistake { line: at + 1, message }],
-  }
+  expect register.read(file) fails refusal_at(at + 1)
 }
 
-test "a quoted note is accepted, even with line breaks, commas, dates and quotes" {
+test "a quoted note is accepted on one line, even with commas, dates and quotes" {
   layout = Layout { rotation: each(0..width), has_crlf: each(false, true) }
   note = each(
     `""`,
@@ -126,5 +128,7 @@ test "a quoted note is accepted, even with line breaks, commas, dates and quotes
   )
 
   rows = [0, 1, 2].map(index => layout.row(cells_of(index, index == 1, "\"{note}\"")))
-  expect rows_followed(layout.header() + rows.join("")) == 3
+  file = layout.header() + rows.join("")
+  if note.has('\n') { expect register.read(file) fails refusal_at(2) }
+  expect rows_followed(file.replace(note, note.replace("\n", " "))) == 3
 }

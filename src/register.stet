@@ -148,27 +148,9 @@ fn column_positions(names: [Text], line: Int) -> List<Int?> {
   })
 }
 
-fn has_date(line: Str) -> Bool {
-  line.split(',').any(part => cells.read_date(unicode.trim(part)) is not none)
-}
-
-// Two stray quotes, such as ditto marks, make valid CSV with whole rows hidden inside one cell.
-// That differs from a note of several lines in that the cell has a row's date in it, and more than
-// one line has the commas for a whole row.
-fn is_run_together(row: [Text]) -> Bool {
-  row.any(cell => cell.has('\n') and cell.lines().any(line => has_date(line)))
-    and row.join(",").lines().count(line => line.count(",") >= row.size - 1) > 1
-}
-
 // Moves to the next row that has anything in it. A spreadsheet saves a blank line as empty cells.
 fn next_filled_row(edit reader: csv.Reader) -> Bool {
   while reader.next() {
-    if is_run_together(reader.row) {
-      message =
-        "a quoted cell seems to hide a row; remove the stray quote, or put the cell on one line"
-      fail Mistake { line: reader.line, message }
-    }
-
     if reader.row.any(cell => not unicode.trim(cell).is_empty()) { return true }
   }
 
@@ -201,6 +183,46 @@ fn read_rows(text: Str) -> List<Row> {
   }
 
   rows
+}
+
+// Whether each line break, LF or CR, has an even number of quotes before it, and so is in no cell.
+spec fn are_line_breaks_unquoted(text: [u8]) -> Bool {
+  every at, byte in text {
+    if byte == '\n' or byte == '\r' { text[..at].count(each => each == '"') % 2 == 0 }
+  }
+}
+
+// Returns where the first line break inside quotes is. A doubled quote closes and reopens them.
+fn find_quoted_line_break(text: [u8]) -> Int? {
+  claim if result is some(at) { 0 <= at < text.size and text[at] is '\n' | '\r' }
+  claim if result is none { are_line_breaks_unquoted(text) }
+
+  var is_quoted = false
+  for at, byte in text {
+    invariant is_quoted == (text[..at].count(each => each == '"') % 2 == 1)
+    invariant are_line_breaks_unquoted(text[..at])
+
+    if byte == '"' { is_quoted = not is_quoted }
+    if is_quoted and byte is '\n' | '\r' { return at }
+  }
+
+  none
+}
+
+// Two stray quotes, such as ditto marks, make valid CSV with whole rows hidden inside one cell, and
+// a file can't show whether that was meant. So no cell may hold a line break. If one does, this
+// fails with the file's first fault.
+fn refuse_quoted_line_break(text: Str) {
+  claim if succeeds { are_line_breaks_unquoted(text) }
+
+  at = find_quoted_line_break(text) else return
+
+  // Cut off there, the file ends inside that cell. Any other fault in it comes first.
+  _ = read_rows(text[..at]) catch csv.ParseError { kind: :unclosed_quote, .. } { [] }
+  line = text[..at].count("\n") + 1
+  if not text[at..].has('"') { fail csv_mistake(line, :unclosed_quote) }
+  message = "a quoted cell has a line break; remove the stray quote, or put the cell on one line"
+  fail Mistake { line, message }
 }
 
 // What the rows say, before the revisions and disposals are matched to their assets.
@@ -444,13 +466,6 @@ spec fn are_entries_of(rows: [Row], entries: [Entry]) -> Bool {
     }
 }
 
-// Whether each line break, LF or CR, has an even number of quotes before it, and so is in no cell.
-spec fn are_line_breaks_unquoted(text: [u8]) -> Bool {
-  every at, byte in text {
-    if byte == '\n' or byte == '\r' { text[..at].count(each => each == '"') % 2 == 0 }
-  }
-}
-
 // Returns the assets in the file's order, or fails with BadFile.
 pub fn read(text: Str) -> List<Entry> {
   // No quote joins two lines into one row.
@@ -459,7 +474,10 @@ pub fn read(text: Str) -> List<Entry> {
     read_rows(text) returns rows and are_entries_of(rows, result)
   }
 
-  rows = read_rows(text) catch e {
+  rows = {
+    refuse_quoted_line_break(text)
+    read_rows(text)
+  } catch e {
     mistake = match e {
       Mistake(mistake) => mistake
       csv.ParseError(error) => csv_mistake(error.line, error.kind)

@@ -59,8 +59,8 @@ test "a quote that isn't closed is reported, and doesn't swallow the rows after 
 
 const noted_header = "asset,date,life,cost,salvage,rate,note\n"
 
-const run_together =
-  "a quoted cell seems to hide a row; remove the stray quote, or put the cell on one line"
+const line_break =
+  "a quoted cell has a line break; remove the stray quote, or put the cell on one line"
 
 test "ditto marks don't hide the asset between them" {
   rows = """
@@ -68,7 +68,7 @@ test "ditto marks don't hide the asset between them" {
     Desk,2024-07-15,5,800,0,40%,"
     Press,2024-07-15,5,9000,0,40%,"
     """
-  expect mistakes_in(noted_header + rows) == ["3: {run_together}"]
+  expect mistakes_in(noted_header + rows) == ["3: {line_break}"]
 }
 
 test "a quote that an inch mark closes doesn't hide a revision or an asset" {
@@ -78,7 +78,7 @@ test "a quote that an inch mark closes doesn't hide a revision or an asset" {
     `"Van, blue,2024-07-15,5,100,0,40%,` + "\n" + `TV 27",2025-01-01,2,900,0,40%,`,
   )
 
-  expect mistakes_in(noted_header + rows) == ["2: {run_together}"]
+  expect mistakes_in(noted_header + rows) == ["2: {line_break}"]
 }
 
 test "a stray quote in the header doesn't hide the first asset" {
@@ -87,13 +87,36 @@ test "a stray quote in the header doesn't hide the first asset" {
     TV,2025-01-01,2,900,0,40%,27"
     Van,2024-07-15,5,100,0,40%,
     """
-  expect mistakes_in(file) == ["1: {run_together}"]
+  expect mistakes_in(file) == ["1: {line_break}"]
 }
 
-test "a note that can't be told from a hidden row is refused, unless it's on one line" {
+test "a note that looks like a row is refused, unless it's on one line" {
   row = "Van,2024-07-15,5,100,0,40%,\"replaces\nCart,2019-01-01,5,50,0,40%,sold\""
-  expect mistakes_in(noted_header + row) == ["2: {run_together}"]
+  expect mistakes_in(noted_header + row) == ["2: {line_break}"]
   expect mistakes_in(noted_header + row.replace("\n", " ")).is_empty()
+}
+
+test "a line break is refused in a name, and in a row that's otherwise blank" {
+  row = each(
+    "\"Van\nblue\",2024-07-15,5,100,0,40%,",
+    "Van,2024-07-15,5,100,0,\"40%\r\",",
+    ",,,,,,\"a\nnote\"",
+    ",,,,,,\"\r\n\"",
+    "\"\n\"",
+  )
+
+  expect mistakes_in(noted_header + row) == ["2: {line_break}"]
+}
+
+test "a fault in the CSV before a line break is reported in its place, but a bad value isn't" {
+  noted = "Desk,2024-07-15,5,800,0,40%,\"oak\nused\"\n"
+  expect mistakes_in("asset,note\n" + noted)
+    == ["1: there's no date column; the header needs asset,date,life,cost,salvage,rate"]
+  expect mistakes_in(noted_header + van_row + noted)
+    == ["2: a row has a different number of cells than the header"]
+  expect mistakes_in(noted_header + "TV,2025-01-01,2,900,0,40%,27\"\n" + noted)
+    == ["2: an unquoted cell contains a quote"]
+  expect mistakes_in(noted_header + "TV,soon,2,900,0,40%,\n" + noted + noted) == ["3: {line_break}"]
 }
 
 test "a row that's cut short isn't taken for a revision" {
