@@ -329,6 +329,37 @@ test "whole totals add up the assets' rounded amounts" with scenarios {
   })
 }
 
+test "a whole gain is the proceeds less the disposed value, as they're shown" with scenarios {
+  input = """
+    asset,date,life,cost,salvage,rate,proceeds
+    Lamp,2026-03-01,5,100.40,0,40%,
+    Lamp,2026-03-20,,,,,200.60
+    Truck,2020-01-01,5,20000,1000,40%,
+    Truck,2026-05-10,,,,,849.50
+    Desk,2019-01-10,5,640,50.50,40%,
+    Desk,2026-02-01,,,,,50.49
+    Chair,2026-01-05,10,100.40,0,20.72%,
+
+    """
+  stdout = """
+    Year 2026
+    Asset  Opening  Added  Depreciation  Disposed  Closing  Proceeds  Gain
+    Lamp         0    100             0       100        0       201   101
+    Truck    1,000      0             0     1,000        0       850  -150
+    Desk        51      0             0        51        0        50    -1
+    Chair        0    100            20         0       80         0     0
+    Total    1,051    200            20     1,151       80     1,101   -50
+
+    Account                   Opening  Added  Disposed  Closing
+    Cost                       20,640    200    20,740      100
+    Accumulated depreciation   19,589     20    19,589       20
+
+    """
+  with_tool(() => {
+    expect run_command("--year 2026 --whole -", input) == CommandResult { stdout }
+  })
+}
+
 test "a whole loss is rounded by its size, and 0 has no minus sign" with scenarios {
   input = """
     asset,date,life,cost,salvage,rate,proceeds
