@@ -97,6 +97,7 @@ spec fn Books.has_exact_totals(self) -> Bool {
 
 spec fn Row.is_balanced(self) -> Bool {
   @figures.opening + @figures.added - @figures.depreciation - @figures.disposed == @figures.closing
+    and @figures.proceeds - @figures.disposed == @figures.gain
     and @cost.opening + @cost.added - @cost.disposed == @cost.closing
     and @accumulated.opening + @accumulated.added - @accumulated.disposed == @accumulated.closing
     and @cost.opening - @accumulated.opening == @figures.opening
@@ -105,6 +106,7 @@ spec fn Row.is_balanced(self) -> Bool {
 
 spec fn Books.is_balanced(self) -> Bool {
   @total.opening + @total.added - @total.depreciation - @total.disposed == @total.closing
+    and @total.proceeds - @total.disposed == @total.gain
     and @cost.opening + @cost.added - @cost.disposed == @cost.closing
     and @accumulated.opening + @accumulated.added - @accumulated.disposed == @accumulated.closing
     and @cost.opening - @accumulated.opening == @total.opening
@@ -118,6 +120,8 @@ proof fn sums_balance(rows: [Row]) {
       - rows.sum(row => row.figures.depreciation.units)
       - rows.sum(row => row.figures.disposed.units)
     == rows.sum(row => row.figures.closing.units)
+  claim rows.sum(row => row.figures.proceeds.units) - rows.sum(row => row.figures.disposed.units)
+    == rows.sum(row => row.figures.gain.units)
   claim rows.sum(row => row.cost.opening.units)
       + rows.sum(row => row.cost.added.units)
       - rows.sum(row => row.cost.disposed.units)
