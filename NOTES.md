@@ -1,15 +1,7 @@
 # Notes
 
 ## Open questions about the spec
-- **May `--whole` show an amount that isn't its nearest whole unit, so that the report balances?**
-  The ticket rounds every amount to the nearest, but that can break rule 7, which it doesn't lift:
-  100.40 less 20.80 is 79.60, but 100 less 21 isn't 80. Rule 7 is kept. Costs and values go to the
-  nearest unit, and depreciation, the year's and the accumulated, is the difference between them, so
-  here it's 20. That's the nearest unit too wherever the nearest balances, and is always less than a
-  unit off.
-- **Should a gain in whole units be the proceeds less the disposed value, as they're shown?** It's
-  rounded on its own, as the ticket says, since no rule below ties it to them. So a value of 100.40
-  that's sold for 200.60 shows 100, 201 and a gain of 100.
+None.
 
 ## Rules that must always hold
 1. Every schedule ends exactly at salvage value, to the cent, in the year that the life ends, unless
@@ -32,6 +24,8 @@
 10. With `--whole`, no amount in an asset's row is off by a whole unit or more.
 11. In a file that's accepted, every line is a row of its own. No quote can hide a row, or give its
     figures to another asset.
+12. In every year report, to the cent or in whole units, the gain in each row and the total is the
+    proceeds less the disposed value, as shown.
 
 ## Other rules
 - Assets are printed in the file's order. A file with only a header has no schedules, and succeeds.

@@ -117,15 +117,14 @@ wrong command line. The file can still have cents, and depreciation is still wor
     Cost                       30,000  1,800    30,000    1,800
     Accumulated depreciation   15,600  5,070    19,920      750
 
-- Each asset's amounts are rounded to the nearest unit, with a half going up. A loss is rounded by
-  its size, so -100.50 is shown as -101, and -0.30 as 0.
+- Each asset's amounts, apart from its gain, are rounded to the nearest unit, with a half going up.
 - The total and the two accounts add up the assets' rounded amounts. Three assets that cost 100.40
   each make 300.
 - **The report still balances.** Where the nearest unit wouldn't, an asset's depreciation is rounded
   the other way. If 100.40 loses 20.80 and closes at 79.60, the row shows 100, 20 and 80. Likewise,
   its accumulated depreciation is its rounded cost less its rounded value.
-- A gain is rounded on its own, so it can be a unit away from the proceeds less the disposed value
-  that are shown.
+- A gain or loss is the proceeds less the disposed value, as they're shown, so it needn't be the
+  nearest unit. A value of 1,000.00 that's sold for 849.50 shows 1,000, 850 and -150.
 
 ## How it counts
 - **Years** are calendar years, and partial years are counted in whole months. The month of a start
@@ -155,12 +154,14 @@ wrong command line. The file can still have cents, and depreciation is still wor
 units, before they're laid out:
 - The assets that are listed, their order and their figures follow "Closing a year", and any
   rounding follows "Whole units". The total and the two accounts add up those figures exactly.
-- In every row and the total, opening plus added, less depreciation and disposed, is closing. Each
-  account balances too, and cost less accumulated depreciation is the total value at both ends.
+- In every row and the total, opening plus added, less depreciation and disposed, is closing, and
+  the gain is the proceeds less the disposed value. Each account balances too, and cost less
+  accumulated depreciation is the total value at both ends.
 - Each year's total and accounts open with what the year before closed with.
-- In whole units, the same assets are listed as to the cent. An asset's depreciation is less than a
-  unit off and never negative, and its other amounts are the nearest unit. The total and the two
-  accounts add up every asset's rounding, so they can be many units off.
+- In whole units, the same assets are listed as to the cent. An asset's depreciation and gain are
+  less than a unit off, and its row's other amounts are the nearest unit. Depreciation is never
+  negative. The total and the two accounts add up every asset's rounding, so they can be many units
+  off.
 
 **Quotes.** In a file that's accepted, no line break, LF or CR, is inside quotes: each has an even
 number of quotes before it.

@@ -46,7 +46,8 @@ fn is_on_books(entry: Entry, year: time.Year) -> Bool {
 }
 
 // Depreciation, the year's and the accumulated, is the difference between the rounded cost and
-// values. If it were rounded on its own, the row or the account might not balance.
+// values, and a gain is that between the rounded proceeds and value. If either were rounded on its
+// own, the row or the account might not balance.
 fn row_for(entry: Entry, year: time.Year, precision: Precision) -> Row {
   require is_on_books(entry, year)
   claim is_row_of(result, entry, year, precision)
@@ -65,10 +66,9 @@ fn row_for(entry: Entry, year: time.Year, precision: Precision) -> Row {
   asset = entry.asset
   lines = schedule.build(asset)
   age = year - entry.start.year
-  exact_value_left = schedule.value_after(asset, lines.first_items(age + 1))
   cost = precision.round(asset.cost)
   value_before = precision.round(schedule.value_after(asset, lines.first_items(age)))
-  value_left = precision.round(exact_value_left)
+  value_left = precision.round(schedule.value_after(asset, lines.first_items(age + 1)))
   depreciation = value_before - value_left
   proof schedule.first_lines_are_before(year, lines, min(age, lines.size))
   proof schedule.first_lines_are_before(year + 1, lines, min(age + 1, lines.size))
@@ -106,7 +106,7 @@ fn row_for(entry: Entry, year: time.Year, precision: Precision) -> Row {
     row.cost.disposed = replace(edit row.cost.closing, 0)
     row.accumulated.disposed = replace(edit row.accumulated.closing, 0)
     row.figures.proceeds = precision.round(disposal.proceeds)
-    row.figures.gain = precision.round(disposal.gain(exact_value_left))
+    row.figures.gain = row.figures.proceeds - row.figures.disposed
   }
 
   row

@@ -77,8 +77,8 @@ test "in whole units, cost less accumulated depreciation is still the value" {
   expect sold.accumulated == Account { opening: 20_00, added: 11_00, disposed: 31_00, closing: 0 }
 }
 
-test "in whole units, a gain or a loss is rounded on its own" {
+test "in whole units, a gain or a loss is the rounded proceeds less the rounded value" {
   expect figures(stool + "Stool,2026-01-01,,,,,200.60", 2026, :whole)
-    == [0, 100, 0, 100, 0, 201, 100]
-  expect figures(stool + "Stool,2030-01-01,,,,,7.50", 2030, :whole) == [38, 0, 0, 38, 0, 8, -31]
+    == [0, 100, 0, 100, 0, 201, 101]
+  expect figures(stool + "Stool,2030-01-01,,,,,7.50", 2030, :whole) == [38, 0, 0, 38, 0, 8, -30]
 }

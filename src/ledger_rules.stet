@@ -39,12 +39,11 @@ spec fn cost_held(entry: Entry, year: Int, precision: Precision) -> Int {
 spec fn is_row_of(row: Row, entry: Entry, year: Int, precision: Precision) -> Bool {
   Row { name, figures, cost, accumulated } = row
   whole_cost = precision.nearest(entry.asset.cost.units)
-  exact_left = value_entering(entry.asset, year + 1)
-  left = precision.nearest(exact_left)
+  left = precision.nearest(value_entering(entry.asset, year + 1))
   is_disposal_right = if entry.disposal is some(disposal) and disposal.date.year == year {
     figures.disposed.units == left
       and figures.proceeds.units == precision.nearest(disposal.proceeds.units)
-      and figures.gain.units == precision.nearest(disposal.proceeds.units - exact_left)
+      and figures.gain.units == precision.nearest(disposal.proceeds.units) - left
       and cost.disposed.units == whole_cost
       and accumulated.disposed.units == whole_cost - left
   } else {

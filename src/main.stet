@@ -29,6 +29,7 @@ import ./report
 //
 // Add --whole for that report in whole currency units. Each asset's amounts are rounded to the
 // nearest, and then added up. Where that wouldn't balance, depreciation is rounded the other way.
+// A gain or loss is the proceeds less the disposed value, as they're shown.
 data Options {
   file: cli.FileOrDash,  // the assets, or - for standard input
   year: FourDigits?,     // print that year's report in place of the schedules

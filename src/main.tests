@@ -360,7 +360,7 @@ test "a whole gain is the proceeds less the disposed value, as they're shown" wi
   })
 }
 
-test "a whole loss is rounded by its size, and 0 has no minus sign" with scenarios {
+test "a whole loss has a minus sign, and 0 has none" with scenarios {
   input = """
     asset,date,life,cost,salvage,rate,proceeds
     Truck,2020-01-01,5,20000.50,1000.50,40%,

@@ -391,13 +391,11 @@ fn amounts_line(name: Str, amounts: [i128], precision: Precision) -> Text {
   "{name} {shown.join(" ")}"
 }
 
-fn whole(cents: i128) -> i128 {
-  if cents < 0 { -whole(-cents) } else { nearest(cents, 100) * 100 }
-}
-
-// Rounds each amount of a row. If it then doesn't balance, depreciation is rounded the other way.
+// Rounds each amount of a row but the gain, which is the proceeds less the disposed value as shown.
+// If the row then doesn't balance, depreciation is rounded the other way.
 fn whole_row(exact: [i128]) -> List<i128> {
-  var row = exact.map(cents => whole(cents))
+  var row = exact[..6].map(cents => nearest(cents, 100) * 100)
+  row.push(row[5] - row[3])
   if row[0] + row[1] - row[2] - row[3] != row[4] {
     row[2] += if row[2] > exact[2] { -100 } else { 100 }
   }

@@ -33,12 +33,11 @@ pub type Precision = cents | whole
 
 // What an amount in cents comes to at this precision.
 pub spec fn Precision.nearest(self, cents: Int) -> Int {
-  if self is :cents { return cents }
-  if cents < 0 { -100 * rounded(-cents, 100) } else { 100 * rounded(cents, 100) }
+  if self is :cents { cents } else { 100 * rounded(cents, 100) }
 }
 
-// Returns the nearest amount at this precision. A half goes up, and a loss is rounded by its size.
-pub fn Precision.round(self, amount: Money) -> Money {
+// Returns the nearest amount at this precision, with a half going up.
+pub fn Precision.round(self, amount: Amount) -> Money {
   claim result.units == @nearest(amount.units)
 
   match self {
@@ -47,8 +46,8 @@ pub fn Precision.round(self, amount: Money) -> Money {
   }
 }
 
-test "whole units are the nearest, and a half goes away from zero" {
-  amounts: List<Money> = [100.49, 100.50, 101.50, -0.30, -100.49, -100.50, 92233720368547758.07]
+test "whole units are the nearest, and a half goes up" {
+  amounts: List<Amount> = [100.49, 100.50, 101.50, 0.30, 92233720368547758.07]
   expect amounts.map(amount => Precision.whole.round(amount))
-    == [100, 101, 102, 0, -100, -101, 92233720368547758]
+    == [100, 101, 102, 0, 92233720368547758]
 }

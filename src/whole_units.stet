@@ -7,10 +7,9 @@ spec fn is_near(shown: Money, exact: Money) -> Bool {
   shown.units % 100 == 0 and -100 < shown.units - exact.units < 100
 }
 
-// Whether it's also the nearest, with a half going away from zero.
+// Whether it's also the nearest, with a half going up.
 spec fn is_nearest(shown: Money, exact: Money) -> Bool {
-  error = shown.units - exact.units
-  is_near(shown, exact) and if exact < 0 { -50 <= error < 50 } else { -50 < error <= 50 }
+  is_near(shown, exact) and -50 < shown.units - exact.units <= 50
 }
 
 spec fn each_amount(
@@ -24,8 +23,8 @@ spec fn each_amount(
     and holds(shown.closing, exact.closing)
 }
 
-// Whether the row is the same asset's, with every amount but depreciation at its nearest unit.
-// Depreciation is never negative, and is less than a unit off.
+// Whether the row is the same asset's, with every amount but depreciation and the gain at its
+// nearest unit. Those two are less than a unit off, and depreciation is never negative.
 spec fn Row.is_rounded_from(self, exact: Row) -> Bool {
   @name == exact.name
     and is_nearest(@figures.opening, exact.figures.opening)
@@ -33,7 +32,7 @@ spec fn Row.is_rounded_from(self, exact: Row) -> Bool {
     and is_nearest(@figures.disposed, exact.figures.disposed)
     and is_nearest(@figures.closing, exact.figures.closing)
     and is_nearest(@figures.proceeds, exact.figures.proceeds)
-    and is_nearest(@figures.gain, exact.figures.gain)
+    and is_near(@figures.gain, exact.figures.gain)
     and each_amount(@cost, exact.cost, is_nearest)
     and @figures.depreciation >= 0
     and is_near(@figures.depreciation, exact.figures.depreciation)
