@@ -33,3 +33,19 @@ for count in 1 5000; do
   "$PROGRAM" --year 2024 assets.csv > /dev/full 2> err || code=$?
   expect "the exit code for a year report of $count assets on a full disk" "$code" 3
 done
+
+for option in --help -h; do
+  code=0
+  "$PROGRAM" "$option" > /dev/full 2> err || code=$?
+  expect "the exit code for $option on a full disk" "$code" 3
+  expect "the message for $option on a full disk" "$(cat err)" \
+    'depreciate: the output is incomplete: "standard output": the disk is full'
+
+  code=0
+  "$PROGRAM" "$option" >&- 2> err || code=$?
+  expect "the exit code for $option with no standard output" "$code" 3
+done
+
+code=0
+"$PROGRAM" --unknown > /dev/full 2> err || code=$?
+expect 'the exit code for a wrong command line on a full disk' "$code" 2
