@@ -4,6 +4,7 @@ must not panic
 import cli
 import io
 import system
+import tasks
 import time
 import ./entry { Entry }
 import ./ledger
@@ -122,6 +123,10 @@ fn main() -> u8 {
       or (last io.Reader.read_all returned input and input.utf8() is none)
       or cli.report called
   }
+
+  // Nothing ends the program behind main's back, or prints in a way that can't report a failure.
+  claim tasks.Exit.quit never called
+  claim Console.print never called and Console.line never called
 
   // The exit code says what happened.
   claim if register.read failed { result == 1 }
