@@ -25,7 +25,8 @@ Build it with `stet build`, which writes tmp/main. Save this as assets.csv:
 
 If the file has mistakes, it prints no schedules or report, says what's wrong and on which lines,
 and exits with 1. It exits with 2 for a wrong command line or a file that can't be read, and with 3
-if the output couldn't all be written. A closed pipe, as with `| head`, ends it quietly with 141.
+if the output, even that of `--help`, couldn't all be written. A closed pipe, as with `| head`, ends
+it quietly with 141.
 
 ## The file
 It's UTF-8 CSV, separated by commas. The columns can be in any order, and others are ignored.
@@ -187,6 +188,8 @@ file that's accepted:
 - For an accepted file, 0 means that all the output was printed with no failure reported. With
   `--year`, that's the year's report: in whole units with `--whole`, and otherwise to the cent.
   Without `--year`, it's each asset's schedule, once and in order.
+- When help is asked for, it exits with 0 if that was printed with no failure reported, and
+  otherwise with 3.
 - Nothing can overflow or panic, whatever is in the file. It can still run out of memory, since it
   holds the whole file.
 

@@ -64,6 +64,10 @@ fn complain(exit_code: u8, message: Str) -> u8 {
   io.report(exit_code, "depreciate: {system.unquoted_line(message)}")
 }
 
+fn complain_of_lost_output(error: io.Error) -> u8 {
+  complain(exit_output_lost, "the output is incomplete: {error.text()}")
+}
+
 fn print_schedules(entries: [Entry]) {
   // Every asset's section is printed once and in order, with a blank line between them.
   claim if succeeds {
@@ -88,9 +92,17 @@ fn print_year(entries: [Entry], year: time.Year, precision: Precision) {
   io.with_stdout(print => print(report.year_report(ledger.close(entries, year, precision))))
 }
 
+fn print_help(lines: [LogLine]) {
+  claim if succeeds {
+    io.printed() == lines.flat_map(line => line.unquoted().bytes + ['\n'])
+  }
+
+  io.with_stdout(print => for line in lines { print(line.unquoted() + "\n") })
+}
+
 fn main() -> u8 {
   // Nothing but the help is printed until the whole file has been accepted.
-  claim never uses Stdout except [print_schedules, print_year, cli.read, cli.report]
+  claim never uses Stdout except [print_schedules, print_year, print_help, cli.read, cli.report]
   claim before print_schedules(entries) {
     last register.read returned accepted and accepted == entries
   }
@@ -99,7 +111,7 @@ fn main() -> u8 {
     last register.read returned accepted and accepted == entries
   }
 
-  // The command line chooses which of the two is printed, for which year and how finely.
+  // The command line chooses what is printed, for which year and how finely.
   claim before print_schedules(_) {
     last cli.read<Options> returned options and options.year is none
   }
@@ -110,7 +122,9 @@ fn main() -> u8 {
       and options.whole == (precision is :whole)
   }
 
-  claim print_schedules.calls.size + print_year.calls.size <= 1
+  claim before print_help(_) { cli.read<Options> failed cli.Error { reason: :help, .. } }
+
+  claim print_schedules.calls.size + print_year.calls.size + print_help.calls.size <= 1
 
   // The text that's checked is all that was read, and 1 means that something is wrong with it.
   claim before register.read(text) {
@@ -119,9 +133,7 @@ fn main() -> u8 {
 
   claim after io.Reader.read_all(_, _) returned _ { register.read called or result == 1 }
   claim if result == 1 {
-    register.read failed
-      or (last io.Reader.read_all returned input and input.utf8() is none)
-      or cli.report called
+    register.read failed or (last io.Reader.read_all returned input and input.utf8() is none)
   }
 
   // Nothing ends the program behind main's back, or prints in a way that can't report a failure.
@@ -135,10 +147,19 @@ fn main() -> u8 {
   }
 
   claim if result == 0 {
-    print_schedules returned _ or print_year returned _ or cli.report called
+    print_schedules returned _ or print_year returned _ or print_help returned _
   }
 
-  options = cli.read<Options>("depreciate") catch e { return cli.report(e) }
+  claim if cli.read<Options> failed cli.Error { reason: :help, .. } {
+    result == if print_help returned _ { 0 } else { 3 }
+  }
+
+  options = cli.read<Options>("depreciate", prints_help: false) catch e {
+    if e.reason is not :help { return cli.report(e) }
+    print_help(e.help) catch lost { return complain_of_lost_output(lost) }
+    return 0
+  }
+
   input = io.reader_or_stdin(options.file.path()).read_all() catch e {
     return complain(exit_unreadable, "{e}")
   }
@@ -160,7 +181,7 @@ fn main() -> u8 {
       print_schedules(entries)
     }
   } catch e {
-    return complain(exit_output_lost, "the output is incomplete: {e.text()}")
+    return complain_of_lost_output(e)
   }
 
   0

@@ -615,6 +615,16 @@ test "the file is required, and the help shows its layout" with scenarios {
   })
 }
 
+test "help that can be written exits with 0, even beside a file" with scenarios {
+  with_tool(() => {
+    help = run_command("--help").stdout
+    expect help.starts_with("usage: depreciate [options] FILE\n") and help.ends_with("--help\n")
+    for arguments in ["--help", "-h", "--year 2026 assets.csv -h"] {
+      expect run_command(arguments) == CommandResult { stdout: help }
+    }
+  })
+}
+
 test "a name can't forge a line or control the terminal" with scenarios {
   with_tool(() => {
     input = header + "\"A\u{b}2024\u{1b}[2J\",2024-01-01,1,1,0,0%\n"
@@ -626,9 +636,11 @@ test "a name can't forge a line or control the terminal" with scenarios {
 
 test "a reader that goes away ends the tool with 141" with scenarios {
   with_tool(() => {
-    process = start_command("assets.csv")
-    process.close_output()
-    expect process.wait_for_exit(1m) == 141
+    for arguments in ["assets.csv", "--help"] {
+      process = start_command(arguments)
+      process.close_output()
+      expect process.wait_for_exit(1m) == 141
+    }
   })
 }
 
