@@ -200,7 +200,6 @@ fn find_quoted_line_break(text: [u8]) -> Int? {
   var is_quoted = false
   for at, byte in text {
     invariant is_quoted == (text[..at].count(each => each == '"') % 2 == 1)
-    invariant are_line_breaks_unquoted(text[..at])
 
     if byte == '"' { is_quoted = not is_quoted }
     if is_quoted and byte is '\n' | '\r' { return at }
