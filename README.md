@@ -204,7 +204,8 @@ file that's accepted:
   or loss that's shown under a schedule.
 - Reading the four digits of `--year`, and refusing `--whole` without it.
 - That it exits with 3 only when the output really couldn't be written.
-- The words and line numbers of messages, exit codes 2 and 141, and that a full disk is reported.
+- The help's text, the words and line numbers of messages, exit codes 2 and 141, and that a full
+  disk is reported.
 
 Printed schedules and year reports are compared with worked examples, and with a separate plain
 model on generated files. Those have up to four assets with their revisions and disposals scattered

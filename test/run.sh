@@ -26,6 +26,13 @@ awk -v header="$header" 'BEGIN {
 "$PROGRAM" large.csv > out
 expect 'schedules that end at salvage' "$(grep -c '^2020 .* 12\.34$' out)" 50000
 
+# A line break in its very last row still stops every schedule.
+printf '"Van\nblue",2000-01-01,20,100,0,40%%\n' >> large.csv
+code=0
+"$PROGRAM" large.csv > out 2> err || code=$?
+expect 'the exit code and output for a line break in a cell' "$code$(cat out)" 1
+expect 'the line of that cell' "$(cut -d : -f 2 err)" ' line 50002'
+
 # The largest cost over the whole calendar, with its life revised in every month.
 awk -v header="$header" 'BEGIN {
   print header
