@@ -1,8 +1,9 @@
 # depreciate
 
-Prints a depreciation schedule for each asset in a file. A schedule starts with declining balance,
-switches to straight line when that writes off more, and ends exactly at salvage value. It also
-records disposals, and prints a report for closing a year, to the cent or in whole units.
+Prints a depreciation schedule for each asset in a file, in the file's order. A schedule starts with
+declining balance, switches to straight line when that writes off more, and ends exactly at salvage
+value. It also records disposals, and prints a report for closing a year, to the cent or in whole
+units.
 
 ## Running it
 Build it with `stet build`, which writes tmp/main. Save this as assets.csv:
@@ -42,7 +43,8 @@ It's UTF-8 CSV, separated by commas. The columns can be in any order, and others
 
 A row with a life but no cost, salvage or rate **revises** the named asset's life from its date on.
 Its life is the new whole life, counted from the asset's start. An asset can have any number of
-revisions. Each one's month has to be within both the life until then and the new life.
+revisions, anywhere in the file. Each one's month has to be within both the life until then and the
+new life.
 
 **No cell may hold a line break,** LF or CR, even if it's properly quoted, since stray quotes could
 hide a row that way. That goes for the header, the ignored columns and rows that are otherwise
