@@ -26,16 +26,29 @@ const schedules = """
 
   """
 
-fn with_tool(scene: fn()) {
+fn with_machine(scene: fn()) {
   scenarios.run(main, autostart: false, files: [("assets.csv", assets)], scene)
 }
 
+// Runs the command once, on a new machine that has assets.csv.
+pub fn run(arguments: Str, input: [u8] = []) -> CommandResult {
+  var outcome: CommandResult? = none
+  with_machine(() => { outcome = run_command(arguments, input) })
+  outcome else panic("the command didn't run")
+}
+
+// A run that succeeds, and prints just this.
+pub fn printed(stdout: Str) -> CommandResult { CommandResult { stdout } }
+
+// A run that prints only these messages, on standard error.
+pub fn failed(exit_code: Int, messages: [Str]) -> CommandResult {
+  CommandResult { exit_code, stderr: messages.map(message => "depreciate: {message}\n").join("") }
+}
+
 test "prints each asset's schedule, from a file or standard input" with scenarios {
-  with_tool(() => {
-    expect run_command("assets.csv") == CommandResult { stdout: schedules }
-    expect run_command("-", input: assets) == CommandResult { stdout: schedules }
-    expect run_command("-", input: header) == CommandResult {}
-  })
+  expect run("assets.csv") == printed(schedules)
+  expect run("-", assets) == printed(schedules)
+  expect run("-", header) == printed("")
 }
 
 test "a revised life is shown, and changes the schedule from its year on" with scenarios {
@@ -51,10 +64,8 @@ test "a revised life is shown, and changes the schedule from its year on" with s
     2027       6  straight line          4,234.28    3,000.00
 
     """
-  with_tool(() => {
-    input = header + "Van,2024-07-15,5,30000,3000,40%\nVan,2026-04-01,3,,,\n"
-    expect run_command("-", input) == CommandResult { stdout }
-  })
+  input = header + "Van,2024-07-15,5,30000,3000,40%\nVan,2026-04-01,3,,,\n"
+  expect run("-", input) == printed(stdout)
 }
 
 // In 2026, straight line takes 3/42 of 11,400.00, and then 9/15 of what remains. In 2027, it takes
@@ -75,10 +86,8 @@ test "a backdated revision leaves earlier years and other assets alone" with sce
 
     """
   laptop = schedules.cut_text("\n\n").1 else panic("two schedules")
-  with_tool(() => {
-    input = assets + "Van,2027-03-01,4,,,\nVan,2026-04-01,3,,,\n"
-    expect run_command("-", input) == CommandResult { stdout: "{van}\n{laptop}" }
-  })
+  input = assets + "Van,2027-03-01,4,,,\nVan,2026-04-01,3,,,\n"
+  expect run("-", input) == printed("{van}\n{laptop}")
 }
 
 test "a disposal ends the schedule, and its gain or loss is shown" with scenarios {
@@ -120,7 +129,7 @@ test "a disposal ends the schedule, and its gain or loss is shown" with scenario
     Disposed of on 2025-06-01 for 0.00, a loss of 50.00
 
     """
-  with_tool(() => { expect run_command("-", input) == CommandResult { stdout } })
+  expect run("-", input) == printed(stdout)
 }
 
 test "a disposal can leave a year or a whole schedule with no line" with scenarios {
@@ -156,7 +165,7 @@ test "a disposal can leave a year or a whole schedule with no line" with scenari
     Disposed of on 2025-12-31 for 0.00, a loss of 10.00
 
     """
-  with_tool(() => { expect run_command("-", input) == CommandResult { stdout } })
+  expect run("-", input) == printed(stdout)
 }
 
 const books = """
@@ -204,10 +213,8 @@ test "a year report is printed in place of the schedules, and the next one opens
     Accumulated depreciation   6,862.12  13,221.97   6,909.09  13,175.00
 
     """
-  with_tool(() => {
-    expect run_command("--year 2026 -", books) == CommandResult { stdout: first }
-    expect run_command("--year 2027 -", books) == CommandResult { stdout: next }
-  })
+  expect run("--year 2026 -", books) == printed(first)
+  expect run("--year 2027 -", books) == printed(next)
 }
 
 test "a year's totals are printed exactly, beyond the largest amount" with scenarios {
@@ -229,9 +236,7 @@ test "a year's totals are printed exactly, beyond the largest amount" with scena
     Accumulated depreciation     0.00  184,467,440,737,095,516.07      0.00  184,467,440,737,095,516.07
 
     """
-  with_tool(() => {
-    expect run_command("--year 2026 -", input) == CommandResult { stdout }
-  })
+  expect run("--year 2026 -", input) == printed(stdout)
 }
 
 test "a year with no assets still has its total and its accounts" with scenarios {
@@ -244,10 +249,8 @@ test "a year with no assets still has its total and its accounts" with scenarios
     Accumulated depreciation     0.00   0.00      0.00     0.00
 
     """
-  with_tool(() => {
-    expect run_command("--year 0000 assets.csv") == CommandResult { stdout: "Year 0000\n{tables}" }
-    expect run_command("--year 9999 -", header) == CommandResult { stdout: "Year 9999\n{tables}" }
-  })
+  expect run("--year 0000 assets.csv") == printed("Year 0000\n{tables}")
+  expect run("--year 9999 -", header) == printed("Year 9999\n{tables}")
 }
 
 test "--whole prints the year report in whole units" with scenarios {
@@ -272,9 +275,7 @@ test "--whole prints the year report in whole units" with scenarios {
     Accumulated depreciation   16,190  7,916         0   24,106
 
     """
-  with_tool(() => {
-    expect run_command("--year 2026 --whole -", input) == CommandResult { stdout }
-  })
+  expect run("--year 2026 --whole -", input) == printed(stdout)
 }
 
 test "a half goes up, and --whole can come first" with scenarios {
@@ -298,9 +299,7 @@ test "a half goes up, and --whole can come first" with scenarios {
     Accumulated depreciation        0    601         0      601
 
     """
-  with_tool(() => {
-    expect run_command("--whole --year 2026 -", input) == CommandResult { stdout }
-  })
+  expect run("--whole --year 2026 -", input) == printed(stdout)
 }
 
 test "whole totals add up the assets' rounded amounts" with scenarios {
@@ -324,9 +323,7 @@ test "whole totals add up the assets' rounded amounts" with scenarios {
     Accumulated depreciation        0     60         0       60
 
     """
-  with_tool(() => {
-    expect run_command("--year 2026 --whole -", input) == CommandResult { stdout }
-  })
+  expect run("--year 2026 --whole -", input) == printed(stdout)
 }
 
 test "a whole gain is the proceeds less the disposed value, as they're shown" with scenarios {
@@ -355,9 +352,7 @@ test "a whole gain is the proceeds less the disposed value, as they're shown" wi
     Accumulated depreciation   19,589     20    19,589       20
 
     """
-  with_tool(() => {
-    expect run_command("--year 2026 --whole -", input) == CommandResult { stdout }
-  })
+  expect run("--year 2026 --whole -", input) == printed(stdout)
 }
 
 test "a whole loss has a minus sign, and 0 has none" with scenarios {
@@ -384,9 +379,7 @@ test "a whole loss has a minus sign, and 0 has none" with scenarios {
     Accumulated depreciation   39,100  4,320    43,420        0
 
     """
-  with_tool(() => {
-    expect run_command("--year 2026 --whole -", input) == CommandResult { stdout }
-  })
+  expect run("--year 2026 --whole -", input) == printed(stdout)
 }
 
 test "a year with no assets has whole zeros" with scenarios {
@@ -405,9 +398,7 @@ test "a year with no assets has whole zeros" with scenarios {
     Accumulated depreciation        0      0         0        0
 
     """
-  with_tool(() => {
-    expect run_command("--year 2023 --whole -", input) == CommandResult { stdout }
-  })
+  expect run("--year 2023 --whole -", input) == printed(stdout)
 }
 
 test "whole totals are exact beyond the largest amount" with scenarios {
@@ -429,9 +420,7 @@ test "whole totals are exact beyond the largest amount" with scenarios {
     Accumulated depreciation        0  184,467,440,737,095,516         0  184,467,440,737,095,516
 
     """
-  with_tool(() => {
-    expect run_command("--year 2026 --whole -", input) == CommandResult { stdout }
-  })
+  expect run("--year 2026 --whole -", input) == printed(stdout)
 }
 
 // The depreciation is 20.80, but 100 less 21 wouldn't be 80.
@@ -452,34 +441,26 @@ test "a report in whole units still balances" with scenarios {
     Accumulated depreciation        0     20         0       20
 
     """
-  with_tool(() => {
-    expect run_command("--year 2026 --whole -", input) == CommandResult { stdout }
-  })
+  expect run("--year 2026 --whole -", input) == printed(stdout)
 }
 
 test "--whole without --year is a wrong command line, whatever the file" with scenarios {
-  stderr = "depreciate: --whole needs --year (see --help)\n"
-  with_tool(() => {
-    expect run_command("--whole assets.csv") == CommandResult { exit_code: 2, stderr }
-    expect run_command("--whole missing.csv") == CommandResult { exit_code: 2, stderr }
-  })
+  message = "--whole needs --year (see --help)"
+  expect run("--whole assets.csv") == failed(2, [message])
+  expect run("--whole missing.csv") == failed(2, [message])
 }
 
 test "--whole doesn't round away a mistake in the file" with scenarios {
   input = header + "Van,2024-07-15,5,30000,3000,40%\nSafe,2027-02-01,5,800.20,800.40,40%\n"
-  stderr = "depreciate: line 3: salvage, 800.40, is more than the cost, 800.20\n"
-  with_tool(() => {
-    expect run_command("--year 2026 --whole -", input) == CommandResult { exit_code: 1, stderr }
-  })
+  message = "line 3: salvage, 800.40, is more than the cost, 800.20"
+  expect run("--year 2026 --whole -", input) == failed(1, [message])
 }
 
 test "a year that isn't four digits is a wrong command line" with scenarios {
-  stderr = "depreciate: --year must be four digits, such as 2026 (see --help)\n"
-  with_tool(() => {
-    for year in ["26", "02026", "+026", "-026", "20.6", "2_26", "20x6", "２０２６", ""] {
-      expect run_command("--year={year} assets.csv") == CommandResult { exit_code: 2, stderr }
-    }
-  })
+  message = "--year must be four digits, such as 2026 (see --help)"
+  for year in ["26", "02026", "+026", "-026", "20.6", "2_26", "20x6", "２０２６", ""] {
+    expect run("--year={year} assets.csv") == failed(2, [message])
+  }
 }
 
 test "a mistake in a later year stops an earlier year's report" with scenarios {
@@ -490,27 +471,21 @@ test "a mistake in a later year stops an earlier year's report" with scenarios {
     Van,2026-10-20,6,,,,
 
     """
-  stderr = "depreciate: line 4: the revision isn't dated before the asset's disposal, 2026-10-20, on line 3\n"
-  with_tool(() => {
-    expect run_command("--year 2024 -", input) == CommandResult { exit_code: 1, stderr }
-  })
+  message = "line 4: the revision isn't dated before the asset's disposal, 2026-10-20, on line 3"
+  expect run("--year 2024 -", input) == failed(1, [message])
 }
 
 test "a file with a mistake gives no schedules, even for its good rows" with scenarios {
-  with_tool(() => {
-    stderr = "depreciate: line 4: salvage, 2.00, is more than the cost, 1.00\n"
-      + "depreciate: line 5: asset is empty, but should be a name\n"
-    expect run_command("-", input: assets + "Desk,2024-01-01,5,1,2,40%\n,2024-01-01,5,1,0,40%\n")
-      == CommandResult { exit_code: 1, stderr }
-  })
+  input = assets + "Desk,2024-01-01,5,1,2,40%\n,2024-01-01,5,1,0,40%\n"
+  expect run("-", input) == failed(1, [
+    "line 4: salvage, 2.00, is more than the cost, 1.00",
+    "line 5: asset is empty, but should be a name",
+  ])
 }
 
 fn refused_for_line_break(line: Int) -> CommandResult {
   advice = "remove the stray quote, or put the cell on one line"
-  CommandResult {
-    exit_code: 1,
-    stderr: "depreciate: line {line}: a quoted cell has a line break; {advice}\n",
-  }
+  failed(1, ["line {line}: a quoted cell has a line break; {advice}"])
 }
 
 test "a missing quote and an inch mark don't give one asset another's figures" with scenarios {
@@ -521,9 +496,7 @@ test "a missing quote and an inch mark don't give one asset another's figures" w
     Monitor,Dell 27",2026-01-01,3,300,0,40%
 
     """
-  with_tool(() => {
-    expect run_command("--year 2026 -", input) == refused_for_line_break(2)
-  })
+  expect run("--year 2026 -", input) == refused_for_line_break(2)
 }
 
 test "ditto marks don't hide an asset or a sale" with scenarios {
@@ -545,11 +518,9 @@ test "ditto marks don't hide an asset or a sale" with scenarios {
   after_cr = "asset,date,life,cost,salvage,rate,notes\n"
     + "Desk,2024-03-01,5,800,0,40%,\"\rPress,2024-03-01,10,50000,0,20%,\"\n"
     + "Van,2024-07-15,5,30000,3000,40%,\n"
-  with_tool(() => {
-    expect run_command("--year 2026 -", press) == refused_for_line_break(3)
-    expect run_command("--year 2026 -", sale) == refused_for_line_break(2)
-    expect run_command("-", after_cr) == refused_for_line_break(2)
-  })
+  expect run("--year 2026 -", press) == refused_for_line_break(3)
+  expect run("--year 2026 -", sale) == refused_for_line_break(2)
+  expect run("-", after_cr) == refused_for_line_break(2)
 }
 
 test "a quote in the header doesn't hide every asset" with scenarios {
@@ -559,13 +530,13 @@ test "a quote in the header doesn't hide every asset" with scenarios {
     Monitor 27",2026-01-01,3,300,0,40%,
 
     """
-  with_tool(() => { expect run_command("-", input) == refused_for_line_break(1) })
+  expect run("-", input) == refused_for_line_break(1)
 }
 
 test "a note of two lines is refused, even if it's properly quoted" with scenarios {
   input = "asset,date,life,cost,salvage,rate,notes\r\nDesk,2024-03-01,5,800,0,40%,Oak\r\n\r\n"
     + "Van,2024-07-15,5,30000,3000,40%,\"White\nlong wheelbase\"\r\n"
-  with_tool(() => { expect run_command("-", input) == refused_for_line_break(4) })
+  expect run("-", input) == refused_for_line_break(4)
 }
 
 test "quoted cells on one line can have commas and doubled quotes" with scenarios {
@@ -588,54 +559,40 @@ test "quoted cells on one line can have commas and doubled quotes" with scenario
     Accumulated depreciation  32,266.66  12,546.67      0.00  44,813.33
 
     """
-  with_tool(() => {
-    expect run_command("--year 2026 -", input) == CommandResult { stdout }
-  })
+  expect run("--year 2026 -", input) == printed(stdout)
 }
 
 test "a file that can't be read, or isn't text, is reported" with scenarios {
-  with_tool(() => {
-    expect run_command("x")
-      == CommandResult { exit_code: 2, stderr: "depreciate: \"x\": no such file or folder\n" }
-    expect run_command("-", input: [0xff]) == CommandResult {
-      exit_code: 1,
-      stderr: "depreciate: the file isn't UTF-8; save it as CSV UTF-8\n",
-    }
-  })
+  expect run("x") == failed(2, [`"x": no such file or folder`])
+  expect run("-", [0xff]) == failed(1, ["the file isn't UTF-8; save it as CSV UTF-8"])
 }
 
 test "the file is required, and the help shows its layout" with scenarios {
-  with_tool(() => {
-    expect run_command("").exit_code == 2
-    help = run_command("--help").stdout
-    expect help.contains(header)
-      and help.contains("proceeds column")
-      and help.contains("--year YYYY")
-      and help.contains("Add --whole")
-  })
+  expect run("").exit_code == 2
+  help = run("--help").stdout
+  expect help.contains(header)
+    and help.contains("proceeds column")
+    and help.contains("--year YYYY")
+    and help.contains("Add --whole")
 }
 
 test "help that can be written exits with 0, even beside a file" with scenarios {
-  with_tool(() => {
-    help = run_command("--help").stdout
-    expect help.starts_with("usage: depreciate [options] FILE\n") and help.ends_with("--help\n")
-    for arguments in ["--help", "-h", "--year 2026 assets.csv -h"] {
-      expect run_command(arguments) == CommandResult { stdout: help }
-    }
-  })
+  help = run("--help").stdout
+  expect help.starts_with("usage: depreciate [options] FILE\n") and help.ends_with("--help\n")
+  for arguments in ["--help", "-h", "--year 2026 assets.csv -h"] {
+    expect run(arguments) == printed(help)
+  }
 }
 
 test "a name can't forge a line or control the terminal" with scenarios {
-  with_tool(() => {
-    input = header + "\"A\u{b}2024\u{1b}[2J\",2024-01-01,1,1,0,0%\n"
-    shown = "A\u{fffd}2024\u{fffd}[2J"
-    expect run_command("-", input).stdout.lines()[0] == shown
-    expect run_command("--year 2024 -", input).stdout.lines()[2].starts_with("{shown}  ")
-  })
+  input = header + "\"A\u{b}2024\u{1b}[2J\",2024-01-01,1,1,0,0%\n"
+  shown = "A\u{fffd}2024\u{fffd}[2J"
+  expect run("-", input).stdout.lines()[0] == shown
+  expect run("--year 2024 -", input).stdout.lines()[2].starts_with("{shown}  ")
 }
 
 test "a reader that goes away ends the tool with 141" with scenarios {
-  with_tool(() => {
+  with_machine(() => {
     for arguments in ["assets.csv", "--help"] {
       process = start_command(arguments)
       process.close_output()
