@@ -40,85 +40,6 @@ test "a year that isn't four digits is a wrong command line" with scenarios {
   }
 }
 
-fn refused_for_line_break(line: Int) -> CommandResult {
-  advice = "remove the stray quote, or put the cell on one line"
-  failed(1, ["line {line}: a quoted cell has a line break; {advice}"])
-}
-
-test "a missing quote and an inch mark don't give one asset another's figures" with scenarios {
-  input = """
-    asset,description,date,life,cost,salvage,rate
-    Van,"White
-    long wheelbase,2024-07-15,5,30000,3000,40%
-    Monitor,Dell 27",2026-01-01,3,300,0,40%
-
-    """
-  expect run("--year 2026 -", input) == refused_for_line_break(2)
-}
-
-test "ditto marks don't hide an asset or a sale" with scenarios {
-  press = """
-    asset,description,date,life,cost,salvage,rate,supplier
-    Desk,Oak,2024-03-01,5,800,0,40%,Acme
-    Chair,"Black
-    with arms",2024-03-01,5,200,0,40%,"
-    Press,Hydraulic,2024-03-01,10,50000,0,20%,"
-    Van,White,2024-07-15,5,30000,3000,40%,Ford
-
-    """
-  sale = """
-    asset,date,life,cost,salvage,rate,proceeds,notes
-    Van,2024-07-15,5,30000,3000,40%,,"
-    Van,2026-9-20,,,,,9000,"
-
-    """
-  after_cr = "asset,date,life,cost,salvage,rate,notes\n"
-    + "Desk,2024-03-01,5,800,0,40%,\"\rPress,2024-03-01,10,50000,0,20%,\"\n"
-    + "Van,2024-07-15,5,30000,3000,40%,\n"
-  expect run("--year 2026 -", press) == refused_for_line_break(3)
-  expect run("--year 2026 -", sale) == refused_for_line_break(2)
-  expect run("-", after_cr) == refused_for_line_break(2)
-}
-
-test "a quote in the header doesn't hide every asset" with scenarios {
-  input = """
-    asset,date,life,cost,salvage,rate,"notes
-    Van,2024-07-15,5,30000,3000,40%,
-    Monitor 27",2026-01-01,3,300,0,40%,
-
-    """
-  expect run("-", input) == refused_for_line_break(1)
-}
-
-test "a note of two lines is refused, even if it's properly quoted" with scenarios {
-  input = "asset,date,life,cost,salvage,rate,notes\r\nDesk,2024-03-01,5,800,0,40%,Oak\r\n\r\n"
-    + "Van,2024-07-15,5,30000,3000,40%,\"White\nlong wheelbase\"\r\n"
-  expect run("-", input) == refused_for_line_break(4)
-}
-
-test "quoted cells on one line can have commas and doubled quotes" with scenarios {
-  input = [
-    `asset,date,life,cost,salvage,rate,"notes, if any"`,
-    `Van,2024-07-15,5,30000,3000,40%,"Serviced 2025-01-02, oil, filter, tyres, brakes, wipers, lamps"`,
-    `"Monitor 27""",2026-01-01,3,300,0,40%,""""`,
-    `Press,2024-03-01,10,50000,0,20%,""""`,
-  ].join("\r\n")
-  stdout = """
-    Year 2026
-    Asset          Opening   Added  Depreciation  Disposed    Closing  Proceeds  Gain
-    Van          14,400.00    0.00      5,760.00      0.00   8,640.00      0.00  0.00
-    Monitor 27"       0.00  300.00        120.00      0.00     180.00      0.00  0.00
-    Press        33,333.34    0.00      6,666.67      0.00  26,666.67      0.00  0.00
-    Total        47,733.34  300.00     12,546.67      0.00  35,486.67      0.00  0.00
-
-    Account                     Opening      Added  Disposed    Closing
-    Cost                      80,000.00     300.00      0.00  80,300.00
-    Accumulated depreciation  32,266.66  12,546.67      0.00  44,813.33
-
-    """
-  expect run("--year 2026 -", input) == printed(stdout)
-}
-
 test "the file is required, and the help shows its layout" with scenarios {
   expect run("").exit_code == 2
   help = run("--help").stdout

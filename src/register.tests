@@ -1,9 +1,10 @@
 import ./life { Life }
 import ./schedule { Asset }
 
-const header = "asset,date,life,cost,salvage,rate\n"
+pub const header = "asset,date,life,cost,salvage,rate\n"
 
-fn mistakes_in(text: Str) -> List<Text> {
+// Lists each mistake as "line: message".
+pub fn mistakes_in(text: Str) -> List<Text> {
   _ = read(text) catch e {
     return e.mistakes.map(mistake => "{mistake.line}: {mistake.message}")
   }
@@ -32,7 +33,7 @@ test "the header needs every column" {
   expect read(header).is_empty()
 }
 
-const van_row = "Van,2024-07-15,5,100,0,40%\n"
+pub const van_row = "Van,2024-07-15,5,100,0,40%\n"
 
 test "a blank row is ignored, however it's written and even above the header" {
   blank = each("\n", "  \n", "\t\r\n", ",,\n", ",,,,,\n", " ,,,,,,,\n")
@@ -41,82 +42,11 @@ test "a blank row is ignored, however it's written and even above the header" {
     == ["2: there's no salvage column; the header needs asset,date,life,cost,salvage,rate"]
 }
 
-test "spaces around a quoted cell are ignored" {
-  expect read(header + ` "Van" ,2024-07-15,5, "100",0,40%`) == read(header + van_row)
-}
-
 test "other columns are ignored even if they share a name, but a needed one can't be repeated" {
   expect read("note,Note,asset,date,life,cost,salvage,rate\na,b," + van_row)
     == read(header + van_row)
   expect mistakes_in(each("cost,", " Cost,") + header + "5," + van_row)
     == ["1: two columns have the same name"]
-}
-
-test "a quote that isn't closed is reported, and doesn't swallow the rows after it" {
-  row = "Desk,2024-07-15,5,100,0," + each(`"40%`, ` "40%`) + "\n"
-  expect mistakes_in(header + row + van_row) == ["2: a quote isn't closed"]
-}
-
-const noted_header = "asset,date,life,cost,salvage,rate,note\n"
-
-const line_break =
-  "a quoted cell has a line break; remove the stray quote, or put the cell on one line"
-
-test "ditto marks don't hide the asset between them" {
-  rows = """
-    Van,2024-07-15,5,30000,3000,40%,bought new
-    Desk,2024-07-15,5,800,0,40%,"
-    Press,2024-07-15,5,9000,0,40%,"
-    """
-  expect mistakes_in(noted_header + rows) == ["3: {line_break}"]
-}
-
-test "a quote that an inch mark closes doesn't hide a revision or an asset" {
-  rows = each(
-    `Van,2024-07-15,5,100,0,40%, "old` + "\n" + `Van,2025-01-01,2,,,,cracked 27"`,
-    `"Van, blue",2024-07-15,5,100,0,40%,"old` + "\n" + `TV,2025-01-01,2,900,0,40%,27"`,
-    `"Van, blue,2024-07-15,5,100,0,40%,` + "\n" + `TV 27",2025-01-01,2,900,0,40%,`,
-  )
-
-  expect mistakes_in(noted_header + rows) == ["2: {line_break}"]
-}
-
-test "a stray quote in the header doesn't hide the first asset" {
-  file = """
-    asset,date,life,cost,salvage,rate,"note
-    TV,2025-01-01,2,900,0,40%,27"
-    Van,2024-07-15,5,100,0,40%,
-    """
-  expect mistakes_in(file) == ["1: {line_break}"]
-}
-
-test "a note that looks like a row is refused, unless it's on one line" {
-  row = "Van,2024-07-15,5,100,0,40%,\"replaces\nCart,2019-01-01,5,50,0,40%,sold\""
-  expect mistakes_in(noted_header + row) == ["2: {line_break}"]
-  expect mistakes_in(noted_header + row.replace("\n", " ")).is_empty()
-}
-
-test "a line break is refused in a name, and in a row that's otherwise blank" {
-  row = each(
-    "\"Van\nblue\",2024-07-15,5,100,0,40%,",
-    "Van,2024-07-15,5,100,0,\"40%\r\",",
-    ",,,,,,\"a\nnote\"",
-    ",,,,,,\"\r\n\"",
-    "\"\n\"",
-  )
-
-  expect mistakes_in(noted_header + row) == ["2: {line_break}"]
-}
-
-test "a fault in the CSV before a line break is reported in its place, but a bad value isn't" {
-  noted = "Desk,2024-07-15,5,800,0,40%,\"oak\nused\"\n"
-  expect mistakes_in("asset,note\n" + noted)
-    == ["1: there's no date column; the header needs asset,date,life,cost,salvage,rate"]
-  expect mistakes_in(noted_header + van_row + noted)
-    == ["2: a row has a different number of cells than the header"]
-  expect mistakes_in(noted_header + "TV,2025-01-01,2,900,0,40%,27\"\n" + noted)
-    == ["2: an unquoted cell contains a quote"]
-  expect mistakes_in(noted_header + "TV,soon,2,900,0,40%,\n" + noted + noted) == ["3: {line_break}"]
 }
 
 test "a row that's cut short isn't taken for a revision" {
