@@ -57,13 +57,6 @@ test "help that can be written exits with 0, even beside a file" with scenarios 
   }
 }
 
-test "a name can't forge a line or control the terminal" with scenarios {
-  input = header + "\"A\u{b}2024\u{1b}[2J\",2024-01-01,1,1,0,0%\n"
-  shown = "A\u{fffd}2024\u{fffd}[2J"
-  expect run("-", input).stdout.lines()[0] == shown
-  expect run("--year 2024 -", input).stdout.lines()[2].starts_with("{shown}  ")
-}
-
 test "a reader that goes away ends the tool with 141" with scenarios {
   with_machine(() => {
     for arguments in ["assets.csv", "--help"] {

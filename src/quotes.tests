@@ -130,6 +130,30 @@ test "a note of two lines is refused, even if it's properly quoted" with scenari
   expect run("-", input) == refused_at(4)
 }
 
+test "a short row is reported ahead of a later line break, and a bad date isn't" with scenarios {
+  input = """
+    asset,date,life,cost,salvage,rate,note
+    TV,soon,2,900,0,40%,
+    Van,2024-07-15,5,100,0,40%
+    Desk,2024-07-15,5,800,0,40%,"oak
+    used"
+
+    """
+  message = "line 3: a row has a different number of cells than the header"
+  expect run("--year 2026 -", input) == failed(1, [message])
+}
+
+test "a note whose quote has no other after it is reported as not closed" with scenarios {
+  input = """
+    asset,date,life,cost,salvage,rate,note
+    Desk,2024-07-15,5,800,0,40%,"oak
+    Van,2024-07-15,5,100,0,40%,
+
+    """
+  message = "line 2: a quote isn't closed"
+  expect run("-", input) == failed(1, [message])
+}
+
 test "quoted cells on one line can have commas and doubled quotes" with scenarios {
   input = [
     `asset,date,life,cost,salvage,rate,"notes, if any"`,

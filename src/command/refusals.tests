@@ -34,3 +34,15 @@ test "--whole doesn't round away a mistake in the file" {
   message = "line 3: salvage, 800.40, is more than the cost, 800.20"
   expect run("--year 2026 --whole -", input) == failed(1, [message])
 }
+
+test "a revision is refused if an earlier one has ended the life" {
+  input = """
+    asset,date,life,cost,salvage,rate
+    Van,2024-07-15,5,100,0,40%
+    Van,2027-03-01,4,,,
+    Van,2026-01-01,32m,,,
+
+    """
+  message = "line 3: the asset's life ended before this month, so it can't be revised"
+  expect run("-", input) == failed(1, [message])
+}

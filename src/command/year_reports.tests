@@ -87,3 +87,25 @@ test "a year with no assets still has its total and its accounts" {
   expect run("--year 0000 assets.csv") == printed("Year 0000\n{tables}")
   expect run("--year 9999 -", header) == printed("Year 9999\n{tables}")
 }
+
+test "the last --year counts, and an asset may be named Total" {
+  input = """
+    asset,date,life,cost,salvage,rate
+    Total,2025-01-01,4,1000,0,50%
+    total,2026-12-31,1,120,0,0%
+
+    """
+  stdout = """
+    Year 2026
+    Asset  Opening   Added  Depreciation  Disposed  Closing  Proceeds  Gain
+    Total   500.00    0.00        250.00      0.00   250.00      0.00  0.00
+    total     0.00  120.00         10.00      0.00   110.00      0.00  0.00
+    Total   500.00  120.00        260.00      0.00   360.00      0.00  0.00
+
+    Account                    Opening   Added  Disposed   Closing
+    Cost                      1,000.00  120.00      0.00  1,120.00
+    Accumulated depreciation    500.00  260.00      0.00    760.00
+
+    """
+  expect run("--year 2025 --year 2026 -", input) == printed(stdout)
+}
