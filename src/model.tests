@@ -391,13 +391,49 @@ fn amounts_line(name: Str, amounts: [i128], precision: Precision) -> Text {
   "{name} {shown.join(" ")}"
 }
 
+// The amounts in an asset's row of a year report, or in its total, in cents.
+data Amounts {
+  opening: i128 = 0,
+  added: i128 = 0,
+  depreciation: i128 = 0,
+  disposed: i128 = 0,
+  closing: i128 = 0,
+  proceeds: i128 = 0,
+  gain: i128 = 0,
+}
+
+fn Amounts.add(edit self, row: Amounts) {
+  @opening += row.opening
+  @added += row.added
+  @depreciation += row.depreciation
+  @disposed += row.disposed
+  @closing += row.closing
+  @proceeds += row.proceeds
+  @gain += row.gain
+}
+
+fn Amounts.line(self, name: Str, precision: Precision) -> Text {
+  columns = [@opening, @added, @depreciation, @disposed, @closing, @proceeds, @gain]
+  amounts_line(name, columns, precision)
+}
+
+fn nearest_unit(cents: i128) -> i128 { nearest(cents, 100) * 100 }
+
 // Rounds each amount of a row but the gain, which is the proceeds less the disposed value as shown.
 // If the row then doesn't balance, depreciation is rounded the other way.
-fn whole_row(exact: [i128]) -> List<i128> {
-  var row = exact[..6].map(cents => nearest(cents, 100) * 100)
-  row.push(row[5] - row[3])
-  if row[0] + row[1] - row[2] - row[3] != row[4] {
-    row[2] += if row[2] > exact[2] { -100 } else { 100 }
+fn whole_row(exact: Amounts) -> Amounts {
+  var row = Amounts {
+    opening: nearest_unit(exact.opening),
+    added: nearest_unit(exact.added),
+    depreciation: nearest_unit(exact.depreciation),
+    disposed: nearest_unit(exact.disposed),
+    closing: nearest_unit(exact.closing),
+    proceeds: nearest_unit(exact.proceeds),
+  }
+
+  row.gain = row.proceeds - row.disposed
+  if row.opening + row.added - row.depreciation - row.disposed != row.closing {
+    row.depreciation += if row.depreciation > exact.depreciation { -100 } else { 100 }
   }
 
   row
@@ -417,7 +453,7 @@ fn expected_reports(assets: [Listed], count: Int, precision: Precision) -> List<
       "Year {year}",
       "Asset Opening Added Depreciation Disposed Closing Proceeds Gain",
     ]
-    var total: List<i128> = [0, 0, 0, 0, 0, 0, 0], cost_out: i128 = 0, accumulated_out: i128 = 0
+    var total = Amounts {}, cost_out: i128 = 0, accumulated_out: i128 = 0
     for at, asset in assets {
       is_new = 2020 + asset.case.start / 12 == year
       if values[at] is none and not is_new { continue }
@@ -425,29 +461,36 @@ fn expected_reports(assets: [Listed], count: Int, precision: Precision) -> List<
       added = if is_new { asset.cost() } else { 0 }
       depreciation = schedules[at].filter(each => each.year == year).sum(each => each.amount)
       left = opening + added - depreciation
-      var row: List<i128> = [opening, added, depreciation, 0, left, 0, 0]
+      var row = Amounts { opening, added, depreciation, closing: left }
       values[at] = left
       if asset.disposal is some(disposed) and 2020 + disposed.month / 12 == year {
-        row = [opening, added, depreciation, left, 0, disposed.proceeds, disposed.proceeds - left]
+        proceeds = disposed.proceeds
+        row = Amounts { ..row, disposed: left, closing: 0, proceeds, gain: proceeds - left }
         values[at] = none
       }
 
       if precision is :whole { row = whole_row(row) }
-      bought[at] += row[1]
-      written_off[at] += row[2]
+      bought[at] += row.added
+      written_off[at] += row.depreciation
       if values[at] is none {
         cost_out += bought[at]
         accumulated_out += written_off[at]
       }
 
-      for column, cents in row { total[column] += cents }
-      lines.push(amounts_line(asset.name, row, precision))
+      total.add(row)
+      lines.push(row.line(asset.name, precision))
     }
 
-    lines += [amounts_line("Total", total, precision), "", "Account Opening Added Disposed Closing"]
-    lines.push(post("Cost", edit cost, total[1], cost_out, precision))
+    lines += [total.line("Total", precision), "", "Account Opening Added Disposed Closing"]
+    lines.push(post("Cost", edit cost, total.added, cost_out, precision))
     lines.push(
-      post("Accumulated depreciation", edit accumulated, total[2], accumulated_out, precision)
+      post(
+        "Accumulated depreciation",
+        edit accumulated,
+        total.depreciation,
+        accumulated_out,
+        precision,
+      )
     )
     reports.push(lines)
   }
