@@ -7,7 +7,7 @@ import ./money { Precision }
 
 // The rows that are dated in `year` or before it, in the file's order but without their lines.
 spec fn rows_until(rows: [Row], year: Int) -> [Row] {
-  rows.filter(row => row.is_before(year + 1)).map(row => Row { ..row, line: 0 })
+  rows.filter(row => is_dated_before(row, year + 1)).map(row => Row { ..row, line: 0 })
 }
 
 // Two accepted files that differ only in rows that are dated after `year` have the same books for
@@ -41,14 +41,14 @@ pub proof fn later_rows_never_change_a_year(
 proof fn earlier_rows_are_shared(rows: [Row], others: [Row], year: Int) {
   require rows_until(rows, year) == rows_until(others, year)
   claim every row in rows {
-    if row.is_before(year + 1) { has_row(others, row.cells) }
+    if is_dated_before(row, year + 1) { has_row(others, row.cells) }
   }
 
   prove every row in rows {
-    if row.is_before(year + 1) { has_row(others, row.cells) }
+    if is_dated_before(row, year + 1) { has_row(others, row.cells) }
   } by {
-    at = rows.filter(each => each.is_before(year + 1)).find(row) else never
-    same = others.filter(each => each.is_before(year + 1))[at]
+    at = rows.filter(each => is_dated_before(each, year + 1)).find(row) else never
+    same = others.filter(each => is_dated_before(each, year + 1))[at]
     prove same.cells == row.cells and others.has(same)
   }
 }

@@ -1,18 +1,20 @@
 // Proves what adding a row to a file can change. The program doesn't call this code.
 part of register
 
+import time
 import ./entry { are_in_order, months_as_of }
 import ./ledger { has_same_disposal }
 import ./life { month_of }
 import ./schedule { build, later_years_are_ignored, lines_before }
+import ./cells
 
 // Whether one of the rows has these cells, on any line.
 spec fn has_row(rows: [Row], wanted: [Text]) -> Bool {
   any row in rows { row.cells == wanted }
 }
 
-spec fn Row.is_before(self, year: Int) -> Bool {
-  cells.read_date(@cell(:date)) is some(date) and date.year < year
+spec fn is_dated_before(row: Row, year: Int) -> Bool {
+  cells.read_date(row.cell(:date)) is some(date) and date.year < year
 }
 
 // Two files have the same rows, in any order, except that the second has one more, such as a
@@ -54,7 +56,7 @@ pub proof fn row_changes_only_its_own_later_years(
 // Whether `others` has each of the rows that name this asset and are dated before `year`.
 spec fn has_earlier_rows(others: [Row], rows: [Row], name: Str, year: Int) -> Bool {
   every row in rows {
-    if row.cell(:asset) == name and row.is_before(year) { has_row(others, row.cells) }
+    if row.cell(:asset) == name and is_dated_before(row, year) { has_row(others, row.cells) }
   }
 }
 
