@@ -95,8 +95,7 @@ pub spec fn Entry.has_same_terms(self, other: Entry) -> Bool {
     and @asset.rate == other.asset.rate
 }
 
-// A disposal has to be added before any revision, so that a late revision is the one that's
-// refused.
+// A disposal has to be added before any revision.
 pub fn Entry.dispose(edit self, disposal: Disposal) {
   require disposal.name == @name and @revisions.is_empty()
   claim succeeds == (@start <= disposal.date and old @disposal is none)

@@ -2,7 +2,7 @@
 part of register
 
 import time
-import ./entry { are_in_order, months_as_of }
+import ./entry { Disposal, Revision, are_in_order, months_as_of }
 import ./ledger { has_same_disposal }
 import ./life { month_of }
 import ./schedule { build, later_years_are_ignored, lines_before }
