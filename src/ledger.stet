@@ -1,5 +1,5 @@
 // Closes a year: what happened in it to each asset, and to the two accounts that hold them all.
-part ledger_rules, whole_units
+part ledger_rules, ledger_proofs
 
 import time
 import ./entry { Entry }

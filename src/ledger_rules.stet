@@ -111,98 +111,3 @@ spec fn Books.is_balanced(self) -> Bool {
     and @cost.opening - @accumulated.opening == @total.opening
     and @cost.closing - @accumulated.closing == @total.closing
 }
-
-proof fn sums_balance(rows: [Row]) {
-  require every row in rows { row.is_balanced() }
-  claim rows.sum(row => row.figures.opening.units)
-      + rows.sum(row => row.figures.added.units)
-      - rows.sum(row => row.figures.depreciation.units)
-      - rows.sum(row => row.figures.disposed.units)
-    == rows.sum(row => row.figures.closing.units)
-  claim rows.sum(row => row.figures.proceeds.units) - rows.sum(row => row.figures.disposed.units)
-    == rows.sum(row => row.figures.gain.units)
-  claim rows.sum(row => row.cost.opening.units)
-      + rows.sum(row => row.cost.added.units)
-      - rows.sum(row => row.cost.disposed.units)
-    == rows.sum(row => row.cost.closing.units)
-  claim rows.sum(row => row.accumulated.opening.units)
-      + rows.sum(row => row.accumulated.added.units)
-      - rows.sum(row => row.accumulated.disposed.units)
-    == rows.sum(row => row.accumulated.closing.units)
-  claim rows.sum(row => row.cost.opening.units) - rows.sum(row => row.accumulated.opening.units)
-    == rows.sum(row => row.figures.opening.units)
-  claim rows.sum(row => row.cost.closing.units) - rows.sum(row => row.accumulated.closing.units)
-    == rows.sum(row => row.figures.closing.units)
-
-  if not rows.is_empty() { sums_balance(rows[..rows.size - 1]) }
-}
-
-pub proof fn year_opens_as_the_last_closed(
-  entries: [Entry],
-  year: time.Year,
-  precision: Precision,
-) {
-  require year < 9999
-  claim close(entries, year + 1, precision).total.opening
-    == close(entries, year, precision).total.closing
-  claim close(entries, year + 1, precision).cost.opening
-    == close(entries, year, precision).cost.closing
-  claim close(entries, year + 1, precision).accumulated.opening
-    == close(entries, year, precision).accumulated.closing
-}
-
-// Whether `other` has the entry's disposal too, if that's before `year`.
-pub spec fn has_same_disposal(other: Entry, entry: Entry, year: Int) -> Bool {
-  if entry.disposal is some(disposal) and disposal.date.year < year {
-    other.disposal is some(held)
-      and held.date == disposal.date
-      and held.proceeds == disposal.proceeds
-  }
-}
-
-// Whether two entries agree on all that the books for `year` are made from.
-pub spec fn are_alike_in(a: Entry, b: Entry, year: Int) -> Bool {
-  a.has_same_terms(b)
-    and value_entering(a.asset, year) == value_entering(b.asset, year)
-    and value_entering(a.asset, year + 1) == value_entering(b.asset, year + 1)
-    and has_same_disposal(a, b, year + 1)
-    and has_same_disposal(b, a, year + 1)
-}
-
-pub spec fn are_all_alike_in(a: [Entry], b: [Entry], year: Int) -> Bool {
-  a.size == b.size and every i, entry in a { are_alike_in(entry, b[i], year) }
-}
-
-pub spec fn started_by(entries: [Entry], year: Int) -> [Entry] {
-  entries.filter(entry => entry.start.year <= year)
-}
-
-pub proof fn alike_assets_close_alike(
-  a: [Entry],
-  b: [Entry],
-  year: time.Year,
-  precision: Precision,
-) {
-  require are_all_alike_in(started_by(a, year), started_by(b, year), year)
-  claim close(a, year, precision) == close(b, year, precision)
-
-  listed_have_started(a, year)
-  listed_have_started(b, year)
-  alike_assets_are_listed_alike(started_by(a, year), started_by(b, year), year)
-  prove close(a, year, precision).rows == close(b, year, precision).rows
-}
-
-proof fn listed_have_started(entries: [Entry], year: Int) {
-  claim listed_in(started_by(entries, year), year) == listed_in(entries, year)
-
-  if not entries.is_empty() { listed_have_started(entries[..entries.size - 1], year) }
-}
-
-proof fn alike_assets_are_listed_alike(a: [Entry], b: [Entry], year: Int) {
-  require are_all_alike_in(a, b, year)
-  claim are_all_alike_in(listed_in(a, year), listed_in(b, year), year)
-
-  if not a.is_empty() {
-    alike_assets_are_listed_alike(a[..a.size - 1], b[..b.size - 1], year)
-  }
-}

@@ -1,6 +1,6 @@
 // Reads the file of assets. sheet.stet splits it into rows, row.stet reads each one, and
 // matching.stet gives the revisions and disposals to their assets.
-part register_rules, revision_proofs, closed_years
+part register_rules, register_proofs
 
 import ./entry { Entry, Mistake }
 import ./matching { Change }

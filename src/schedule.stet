@@ -1,5 +1,5 @@
 // Builds an asset's schedule, a year at a time.
-part earlier_years
+part schedule_proofs
 
 import time
 import ./life { Life, Month, Span }
@@ -18,6 +18,11 @@ pub data Asset {
 // The first month that's out of service: the end of the life, or a disposal's month if it's sooner.
 pub fn Asset.service_end(self) -> Month {
   if @disposal_month is some(month) { min(month, @life.end()) } else { @life.end() }
+}
+
+// The month of the asset's disposal, or `limit` if there's none before that.
+pub spec fn Asset.kept_until(self, limit: Int) -> Int {
+  if @disposal_month is some(month) { min(month, limit) } else { limit }
 }
 
 // How many years have a month in service.

@@ -1,5 +1,5 @@
-// Proves that a revised life or a disposal never changes earlier years. The program doesn't call
-// this code.
+// Proves how two schedules compare: a revised life or a disposal never changes earlier years. The
+// program doesn't call this code.
 part of schedule
 
 import ./life { month_of }
@@ -30,11 +30,6 @@ pub fn revision_keeps_earlier_years(asset: Asset, date: time.Date, months: Int) 
 
 pub spec fn lines_before(year: Int, lines: [Line]) -> [Line] {
   lines.filter(line => line.year < year)
-}
-
-// The month of the asset's disposal, or `limit` if there's none before that.
-pub spec fn Asset.kept_until(self, limit: Int) -> Int {
-  if @disposal_month is some(month) { min(month, limit) } else { limit }
 }
 
 // What's expected of a life from `year` on has no effect on the lines before it. Nor has a disposal
