@@ -1,7 +1,7 @@
 // An asset with what the file says about it. Only this module can change one, so the life that a
 // schedule follows is always the one that's printed above it.
 import time
-import ./life { Life, month_of }
+import ./life { Life, month_of, year_past_calendar }
 import ./money { Amount, Money, Rate }
 import ./schedule { Asset }
 
@@ -47,7 +47,7 @@ pub type Entry {
 
   // In every month, the life is the one that the latest revision so far gives.
   claim @asset.life.start() == month_of(@start)
-  claim every month in month_of(@start)..10_000 * 12 {
+  claim every month in month_of(@start)..year_past_calendar * 12 {
     @asset.life.expected_end(month)
       == month_of(@start) + months_as_of(@original_months, @revisions, month)
   }
@@ -72,7 +72,7 @@ pub fn Entry.new(
   rate: Rate,
 ) -> Entry {
   require months > 0
-  claim succeeds == (month_of(start) + months <= 10_000 * 12 and salvage <= cost)
+  claim succeeds == (month_of(start) + months <= year_past_calendar * 12 and salvage <= cost)
 
   life = Life.starting(start, months) catch refusal {
     fail Mistake { line, message: refusal.message }
@@ -124,7 +124,7 @@ pub fn Entry.revise(edit self, revision: Revision) {
       and (if @disposal is some(disposal) { revision.date < disposal.date })
       and (every earlier in old @revisions { earlier.date != revision.date })
       and month < (old @asset).life.end()
-      and month < month_of(@start) + revision.months <= 10_000 * 12)
+      and month < month_of(@start) + revision.months <= year_past_calendar * 12)
   claim @has_same_terms(old self) and @disposal == old @disposal
   claim @revisions == if succeeds { old @revisions + [revision] } else { old @revisions }
 

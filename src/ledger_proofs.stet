@@ -3,6 +3,8 @@
 // code.
 part of ledger
 
+import ./life { year_past_calendar }
+
 proof fn sums_balance(rows: [Row]) {
   require every row in rows { row.is_balanced() }
   claim rows.sum(row => row.figures.opening.units)
@@ -33,7 +35,7 @@ pub proof fn year_opens_as_the_last_closed(
   year: time.Year,
   precision: Precision,
 ) {
-  require year < 9999
+  require year + 1 < year_past_calendar
   claim close(entries, year + 1, precision).total.opening
     == close(entries, year, precision).total.closing
   claim close(entries, year + 1, precision).cost.opening

@@ -3,6 +3,10 @@ import time
 
 const calendar_end = 10_000 * 12  // Dates stop at year 9999.
 
+// The first year past the calendar's end, for claims. The code doesn't use it, so that they check
+// `calendar_end` too.
+pub const year_past_calendar = 10_000
+
 // A month, counted from January of year 0. A life or a span leaves out the month that's its end.
 pub type Month = Int where 0 <= it <= calendar_end
 
@@ -37,7 +41,7 @@ fn month_after(start: Month, months: Int) -> Month {
 pub fn Life.starting(date: time.Date, months: Int) -> Life {
   require months > 0
   spec first = date.year * 12 + date.month - 1
-  claim succeeds == (first + months <= 10_000 * 12)
+  claim succeeds == (first + months <= year_past_calendar * 12)
   claim if succeeds { result.start() == first and result.end() == first + months }
   claim if succeeds {
     every month in first..first + months { result.expected_end(month) == first + months }
@@ -81,7 +85,7 @@ pub fn Life.revise(edit self, date: time.Date, months: Int) {
   require months > 0 and @is_in_order(date)
   spec first = date.year * 12 + date.month - 1
   spec new_end = (old @start()) + months
-  claim succeeds == (first < (old self).end() and first < new_end <= 10_000 * 12)
+  claim succeeds == (first < (old self).end() and first < new_end <= year_past_calendar * 12)
   claim if fails { self == old self } else { @start() == (old self).start() and @end() == new_end }
   claim if succeeds {
     every month: Int {

@@ -7,7 +7,7 @@ import time
 import ./cells
 import ./entry { Disposal, Revision, are_in_order, months_as_of }
 import ./ledger { are_alike_in, has_same_disposal, started_by }
-import ./life { month_of }
+import ./life { month_of, year_past_calendar }
 import ./money { Precision }
 import ./schedule { build, later_years_are_ignored, lines_before }
 
@@ -46,13 +46,13 @@ pub proof fn row_changes_only_its_own_later_years(
     lines_before(date.year, build(now.asset)) == lines_before(date.year, build(was.asset))
   } else {
     build(now.asset) == build(was.asset)
-      and has_same_disposal(now, was, 10_000)
-      and has_same_disposal(was, now, 10_000)
+      and has_same_disposal(now, was, year_past_calendar)
+      and has_same_disposal(was, now, year_past_calendar)
   }
 
-  // The two agree until this year, which for another asset is past the end of the calendar.
-  until = if now.name == added.cell(:asset) { date.year } else { 10_000 }
-  terms_carry_over(before, was_entries, was, after, now_entries, now, 10_000)
+  // The two agree until this year.
+  until = if now.name == added.cell(:asset) { date.year } else { year_past_calendar }
+  terms_carry_over(before, was_entries, was, after, now_entries, now)
   later_rows_are_ignored(before, was_entries, was, after, now_entries, now, until)
 }
 
@@ -108,7 +108,7 @@ proof fn later_rows_are_ignored(
 ) {
   require are_entries_of(a_rows, a_entries) and a_entries.has(a)
   require are_entries_of(b_rows, b_entries) and b_entries.has(b)
-  require b.has_same_terms(a) and year <= 10_000
+  require b.has_same_terms(a) and year <= year_past_calendar
   require has_earlier_rows(b_rows, a_rows, a.name, year)
   require has_earlier_rows(a_rows, b_rows, a.name, year)
   claim lines_before(year, build(a.asset)) == lines_before(year, build(b.asset))
@@ -157,8 +157,7 @@ proof fn earlier_rows_carry_over(
   }
 }
 
-// An asset has the same terms in any file that has its rows from before a year that's after its
-// start.
+// An asset has the same terms in any file that has all of its file's rows.
 proof fn terms_carry_over(
   rows: [Row],
   entries: [Entry],
@@ -166,12 +165,11 @@ proof fn terms_carry_over(
   more_rows: [Row],
   more_entries: [Entry],
   now: Entry,
-  year: Int,
 ) {
   require are_entries_of(rows, entries) and entries.has(was)
   require are_entries_of(more_rows, more_entries) and more_entries.has(now)
-  require was.name == now.name and was.start.year < year
-  require has_earlier_rows(more_rows, rows, was.name, year)
+  require was.name == now.name
+  require every row in rows { has_row(more_rows, row.cells) }
   claim now.has_same_terms(was)
 
   at = entries.find(was) else never

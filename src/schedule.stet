@@ -2,7 +2,7 @@
 part schedule_proofs
 
 import time
-import ./life { Life, Month, Span }
+import ./life { Life, Month, Span, year_past_calendar }
 import ./methods
 import ./money { Amount, Rate }
 
@@ -28,7 +28,7 @@ pub spec fn Asset.kept_until(self, limit: Int) -> Int {
 // How many years have a month in service.
 fn Asset.years_in_service(self) -> Int {
   claim result >= 0
-  claim every year in @life.first_year()..=10_000 {
+  claim every year in @life.first_year()..=year_past_calendar {
     (year < @life.first_year() + result) == (max(@life.start(), year * 12) < @service_end())
   }
 

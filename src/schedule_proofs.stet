@@ -36,7 +36,7 @@ pub spec fn lines_before(year: Int, lines: [Line]) -> [Line] {
 // in that year or later.
 pub proof fn later_years_are_ignored(a: Asset, b: Asset, year: Int) {
   require a.cost == b.cost and a.salvage == b.salvage and a.rate == b.rate
-  require a.life.start() == b.life.start() and year <= 10_000
+  require a.life.start() == b.life.start() and year <= year_past_calendar
   require a.kept_until(year * 12) == b.kept_until(year * 12)
   require every month in a.life.start()..year * 12 {
     a.life.expected_end(month) == b.life.expected_end(month)
