@@ -4,30 +4,6 @@ part of schedule
 
 import ./life { month_of }
 
-// For any asset, revised before or not, and any revision that's accepted, both schedules have
-// every year before the revision's, and those lines are the same.
-pub fn revision_keeps_earlier_years(asset: Asset, date: time.Date, months: Int) -> ProofOnly<Bool> {
-  require months > 0 and asset.life.is_in_order(date)
-
-  // An Entry refuses a revision that's after its disposal.
-  require if asset.disposal_month is some(month) { month_of(date) <= month }
-  claim succeeds and result
-
-  var life = copy asset.life
-  life.revise(date, months) catch _ { return proof_only(true) }
-  revised = Asset { ..asset, life }
-
-  before = build(asset)
-  after = build(revised)
-  earlier = date.year - asset.life.first_year()
-  proof first_lines_agree(asset, revised, before, after, earlier)
-  proof_only(
-    0 <= earlier <= min(before.size, after.size)
-      and (if asset.disposal_month is none { earlier < min(before.size, after.size) })
-      and every i in 0..earlier { before[i] == after[i] },
-  )
-}
-
 pub spec fn lines_before(year: Int, lines: [Line]) -> [Line] {
   lines.filter(line => line.year < year)
 }
@@ -91,4 +67,27 @@ proof fn first_lines_agree(a: Asset, b: Asset, a_lines: [Line], b_lines: [Line],
     to = min(a.life.end(), a.kept_until(year * 12 + 12))
     methods.later_months_are_ignored(cents, a.life, b.life, from, to)
   }
+}
+
+// `later_years_are_ignored` says that a revision leaves the earlier lines the same. This adds that
+// none of them is missing: with or without a revision that's accepted, the schedule has every year
+// before the revision's. It has that year too, unless the asset is disposed of.
+pub proof fn schedule_reaches_a_revision(asset: Asset, date: time.Date, months: Int) {
+  require months > 0 and asset.life.is_in_order(date)
+
+  // An Entry refuses a revision that's after its disposal.
+  require if asset.disposal_month is some(month) { month_of(date) <= month }
+  claim if with_revision(asset, date, months) is some(revised) {
+    earlier = date.year - asset.life.first_year()
+    lines = min(build(asset).size, build(revised).size)
+    0 <= earlier <= lines and if asset.disposal_month is none { earlier < lines }
+  }
+}
+
+// Returns none if the revision is refused.
+fn with_revision(take asset: Asset, date: time.Date, months: Int) -> Asset? {
+  require months > 0 and asset.life.is_in_order(date)
+
+  asset.life.revise(date, months) catch _ { return none }
+  asset
 }
