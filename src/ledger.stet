@@ -3,7 +3,7 @@ part ledger_rules, ledger_proofs
 
 import time
 import ./entry { Entry }
-import ./money { Money, Precision }
+import ./money { Amount, Money, Precision }
 import ./schedule
 
 // How a value on the books moved in a year. One asset's is in Money. A total is in cents, as an
@@ -45,6 +45,15 @@ fn is_on_books(entry: Entry, year: time.Year) -> Bool {
   entry.start.year <= year and not is_gone
 }
 
+// Returns none unless the asset is disposed of in `year`.
+fn proceeds_in(entry: Entry, year: time.Year) -> Amount? {
+  if entry.disposal is some(disposal) and disposal.date.year == year {
+    disposal.proceeds
+  } else {
+    none
+  }
+}
+
 // Depreciation, the year's and the accumulated, is the difference between the rounded cost and
 // values, and a gain is that between the rounded proceeds and value. If either were rounded on its
 // own, the row or the account might not balance.
@@ -73,43 +82,38 @@ fn row_for(entry: Entry, year: time.Year, precision: Precision) -> Row {
   proof schedule.first_lines_are_before(year, lines, min(age, lines.size))
   proof schedule.first_lines_are_before(year + 1, lines, min(age + 1, lines.size))
 
-  // The year as it would be with no disposal.
-  (opening, added, opening_cost): (Money, Money, Money) = if age == 0 {
-    (0, cost, 0)
-  } else {
-    (value_before, 0, cost)
-  }
+  is_new = age == 0
+  sold_for = proceeds_in(entry, year)
+  is_disposed = sold_for is not none
+  added: Money = if is_new { cost } else { 0 }
+  disposed: Money = if is_disposed { value_left } else { 0 }
+  proceeds: Money = if sold_for is some(amount) { precision.round(amount) } else { 0 }
 
-  var row = Row {
+  // A disposal takes out all that the year would have closed with.
+  Row {
     name: entry.name,
     figures: Figures {
-      opening,
+      opening: if is_new { 0 } else { value_before },
       added,
       depreciation,
-      closing: value_left,
-      disposed: 0,
-      proceeds: 0,
-      gain: 0,
+      disposed,
+      closing: if is_disposed { 0 } else { value_left },
+      proceeds,
+      gain: proceeds - disposed,
     },
-    cost: Account { opening: opening_cost, added, disposed: 0, closing: cost },
+    cost: Account {
+      opening: if is_new { 0 } else { cost },
+      added,
+      disposed: if is_disposed { cost } else { 0 },
+      closing: if is_disposed { 0 } else { cost },
+    },
     accumulated: Account {
       opening: cost - value_before,
       added: depreciation,
-      disposed: 0,
-      closing: cost - value_left,
+      disposed: if is_disposed { cost - value_left } else { 0 },
+      closing: if is_disposed { 0 } else { cost - value_left },
     },
   }
-
-  // A disposal takes out all that the year would have closed with.
-  if entry.disposal is some(disposal) and disposal.date.year == year {
-    row.figures.disposed = replace(edit row.figures.closing, 0)
-    row.cost.disposed = replace(edit row.cost.closing, 0)
-    row.accumulated.disposed = replace(edit row.accumulated.closing, 0)
-    row.figures.proceeds = precision.round(disposal.proceeds)
-    row.figures.gain = row.figures.proceeds - row.figures.disposed
-  }
-
-  row
 }
 
 fn total_of(rows: [Row], amount: fn(Row) -> Money) -> i128 {
