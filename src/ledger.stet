@@ -20,8 +20,8 @@ pub data Figures<T> {
 
 pub data Account<T> { opening: T, added: T, disposed: T, closing: T }
 
-// One asset's year, with its share of each account.
-pub data Row {
+// One asset's row of the report, with its share of each account.
+pub data ReportRow {
   name: Text,
   figures: Figures<Money>,
   cost: Account<Money>,
@@ -31,7 +31,7 @@ pub data Row {
 pub data Books {
   year: time.Year,
   precision: Precision,
-  rows: List<Row>,
+  rows: List<ReportRow>,
   total: Figures<i128>,
   cost: Account<i128>,
   accumulated: Account<i128>,
@@ -39,7 +39,7 @@ pub data Books {
 
 // An asset stays on the books after its life has ended, until it's disposed of.
 fn is_on_books(entry: Entry, year: time.Year) -> Bool {
-  claim result == is_listed(entry, year)
+  claim result == is_reported(entry, year)
 
   is_gone = entry.disposal is some(disposal) and disposal.date.year < year
   entry.start.year <= year and not is_gone
@@ -57,7 +57,7 @@ fn proceeds_in(entry: Entry, year: time.Year) -> Amount? {
 // Depreciation, the year's and the accumulated, is the difference between the rounded cost and
 // values, and a gain is that between the rounded proceeds and value. If either were rounded on its
 // own, the row or the account might not balance.
-fn row_for(entry: Entry, year: time.Year, precision: Precision) -> Row {
+fn row_for(entry: Entry, year: time.Year, precision: Precision) -> ReportRow {
   require is_on_books(entry, year)
   claim is_row_of(result, entry, year, precision)
   claim result.figures.depreciation >= 0
@@ -90,7 +90,7 @@ fn row_for(entry: Entry, year: time.Year, precision: Precision) -> Row {
   proceeds: Money = if sold_for is some(amount) { precision.round(amount) } else { 0 }
 
   // A disposal takes out all that the year would have closed with.
-  Row {
+  ReportRow {
     name: entry.name,
     figures: Figures {
       opening: if is_new { 0 } else { value_before },
@@ -116,11 +116,11 @@ fn row_for(entry: Entry, year: time.Year, precision: Precision) -> Row {
   }
 }
 
-fn total_of(rows: [Row], amount: fn(Row) -> Money) -> i128 {
+fn total_of(rows: [ReportRow], amount: fn(ReportRow) -> Money) -> i128 {
   rows.sum(row => i128(amount(row).units))
 }
 
-fn account_of(rows: [Row], share: fn(Row) -> Account<Money>) -> Account<i128> {
+fn account_of(rows: [ReportRow], share: fn(ReportRow) -> Account<Money>) -> Account<i128> {
   Account {
     opening: total_of(rows, row => share(row).opening),
     added: total_of(rows, row => share(row).added),
@@ -130,7 +130,7 @@ fn account_of(rows: [Row], share: fn(Row) -> Account<Money>) -> Account<i128> {
 }
 
 // Returns a row for each asset that's on the books in `year`, in the same order, and their totals.
-pub fn close(entries: [Entry], year: time.Year, precision: Precision = :cents) -> Books {
+pub fn close(entries: [Entry], year: time.Year, precision: Precision) -> Books {
   claim result.year == year and result.precision == precision
   claim are_rows_of(result.rows, entries, year, precision)
   claim result.has_exact_totals()
@@ -146,7 +146,7 @@ pub fn close(entries: [Entry], year: time.Year, precision: Precision = :cents) -
   claim result.cost.opening == entries.sum(entry => cost_held(entry, year, precision))
   claim result.cost.closing == entries.sum(entry => cost_held(entry, year + 1, precision))
 
-  var rows = List<Row>()
+  var rows = List<ReportRow>()
   for at, entry in entries {
     invariant are_rows_of(rows, entries[..at], year, precision)
     invariant every row in rows { row.is_balanced() }

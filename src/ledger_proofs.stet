@@ -5,7 +5,7 @@ part of ledger
 
 import ./life { year_past_calendar }
 
-proof fn sums_balance(rows: [Row]) {
+proof fn sums_balance(rows: [ReportRow]) {
   require every row in rows { row.is_balanced() }
   claim rows.sum(row => row.figures.opening.units)
       + rows.sum(row => row.figures.added.units)
@@ -67,7 +67,7 @@ spec fn each_amount(
 
 // Whether the row is the same asset's, with every amount but depreciation and the gain at its
 // nearest unit. Those two are less than a unit off, and depreciation is never negative.
-spec fn Row.is_rounded_from(self, exact: Row) -> Bool {
+spec fn ReportRow.is_rounded_from(self, exact: ReportRow) -> Bool {
   @name == exact.name
     and is_nearest(@figures.opening, exact.figures.opening)
     and is_nearest(@figures.added, exact.figures.added)
@@ -126,23 +126,23 @@ pub proof fn alike_assets_close_alike(
   require are_all_alike_in(started_by(a, year), started_by(b, year), year)
   claim close(a, year, precision) == close(b, year, precision)
 
-  listed_have_started(a, year)
-  listed_have_started(b, year)
-  alike_assets_are_listed_alike(started_by(a, year), started_by(b, year), year)
+  reported_have_started(a, year)
+  reported_have_started(b, year)
+  alike_assets_are_reported_alike(started_by(a, year), started_by(b, year), year)
   prove close(a, year, precision).rows == close(b, year, precision).rows
 }
 
-proof fn listed_have_started(entries: [Entry], year: Int) {
-  claim listed_in(started_by(entries, year), year) == listed_in(entries, year)
+proof fn reported_have_started(entries: [Entry], year: Int) {
+  claim reported_in(started_by(entries, year), year) == reported_in(entries, year)
 
-  if not entries.is_empty() { listed_have_started(entries[..entries.size - 1], year) }
+  if not entries.is_empty() { reported_have_started(entries[..entries.size - 1], year) }
 }
 
-proof fn alike_assets_are_listed_alike(a: [Entry], b: [Entry], year: Int) {
+proof fn alike_assets_are_reported_alike(a: [Entry], b: [Entry], year: Int) {
   require are_all_alike_in(a, b, year)
-  claim are_all_alike_in(listed_in(a, year), listed_in(b, year), year)
+  claim are_all_alike_in(reported_in(a, year), reported_in(b, year), year)
 
   if not a.is_empty() {
-    alike_assets_are_listed_alike(a[..a.size - 1], b[..b.size - 1], year)
+    alike_assets_are_reported_alike(a[..a.size - 1], b[..b.size - 1], year)
   }
 }

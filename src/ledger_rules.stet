@@ -14,12 +14,12 @@ spec fn is_disposed_before(entry: Entry, year: Int) -> Bool {
 }
 
 // Whether the asset started by the year's end, and wasn't disposed of in an earlier year.
-spec fn is_listed(entry: Entry, year: Int) -> Bool {
+spec fn is_reported(entry: Entry, year: Int) -> Bool {
   entry.start.year <= year and not is_disposed_before(entry, year)
 }
 
-spec fn listed_in(entries: [Entry], year: Int) -> [Entry] {
-  entries.filter(entry => is_listed(entry, year))
+spec fn reported_in(entries: [Entry], year: Int) -> [Entry] {
+  entries.filter(entry => is_reported(entry, year))
 }
 
 // Whether the asset is brought into `year` from the year before.
@@ -36,16 +36,16 @@ spec fn cost_held(entry: Entry, year: Int, precision: Precision) -> Int {
 }
 
 // Whether each of a row's figures is the one for this asset and year.
-spec fn is_row_of(row: Row, entry: Entry, year: Int, precision: Precision) -> Bool {
-  Row { name, figures, cost, accumulated } = row
-  whole_cost = precision.nearest(entry.asset.cost.units)
+spec fn is_row_of(row: ReportRow, entry: Entry, year: Int, precision: Precision) -> Bool {
+  ReportRow { name, figures, cost, accumulated } = row
+  asset_cost = precision.nearest(entry.asset.cost.units)
   left = precision.nearest(value_entering(entry.asset, year + 1))
   is_disposal_right = if entry.disposal is some(disposal) and disposal.date.year == year {
     figures.disposed.units == left
       and figures.proceeds.units == precision.nearest(disposal.proceeds.units)
       and figures.gain.units == precision.nearest(disposal.proceeds.units) - left
-      and cost.disposed.units == whole_cost
-      and accumulated.disposed.units == whole_cost - left
+      and cost.disposed.units == asset_cost
+      and accumulated.disposed.units == asset_cost - left
   } else {
     figures.disposed == 0
       and figures.proceeds == 0
@@ -57,7 +57,7 @@ spec fn is_row_of(row: Row, entry: Entry, year: Int, precision: Precision) -> Bo
   name == entry.name
     and is_disposal_right
     and figures.opening.units == value_held(entry, year, precision)
-    and figures.added.units == (if entry.start.year == year { whole_cost } else { 0 })
+    and figures.added.units == (if entry.start.year == year { asset_cost } else { 0 })
     and figures.depreciation.units == precision.nearest(value_entering(entry.asset, year)) - left
     and figures.closing.units == value_held(entry, year + 1, precision)
     and cost.opening.units == cost_held(entry, year, precision)
@@ -70,9 +70,9 @@ spec fn is_row_of(row: Row, entry: Entry, year: Int, precision: Precision) -> Bo
       == cost_held(entry, year + 1, precision) - value_held(entry, year + 1, precision)
 }
 
-// Whether there's one row for each asset that's listed, in the same order.
-spec fn are_rows_of(rows: [Row], entries: [Entry], year: Int, precision: Precision) -> Bool {
-  listed = listed_in(entries, year)
+// Whether there's one row for each asset that's reported, in the same order.
+spec fn are_rows_of(rows: [ReportRow], entries: [Entry], year: Int, precision: Precision) -> Bool {
+  listed = reported_in(entries, year)
   rows.size == listed.size and every i, row in rows { is_row_of(row, listed[i], year, precision) }
 }
 
@@ -94,7 +94,7 @@ spec fn Books.has_exact_totals(self) -> Bool {
     and @accumulated.closing == @rows.sum(row => row.accumulated.closing.units)
 }
 
-spec fn Row.is_balanced(self) -> Bool {
+spec fn ReportRow.is_balanced(self) -> Bool {
   @figures.opening + @figures.added - @figures.depreciation - @figures.disposed == @figures.closing
     and @figures.proceeds - @figures.disposed == @figures.gain
     and @cost.opening + @cost.added - @cost.disposed == @cost.closing

@@ -25,13 +25,13 @@ fn add_asset(edit entries: Map<Text, Entry>, row: Row) {
 
 // Fails with every bad row.
 fn listing_of(rows: [Row]) -> Listing {
-  claim if succeeds { are_listed(rows, result.entries.values()) }
+  claim if succeeds { are_assets_of(rows, result.entries.values()) }
   claim if succeeds { are_changes_of(rows, result.changes) }
   claim if succeeds { matching.are_unchanged(result.entries) }
 
   var entries = Map<Text, Entry>(), changes = List<Change>(), mistakes = List<Mistake>()
   for at, row in rows {
-    invariant if mistakes.is_empty() { are_listed(rows[..at], entries.values()) }
+    invariant if mistakes.is_empty() { are_assets_of(rows[..at], entries.values()) }
     invariant if mistakes.is_empty() { are_changes_of(rows[..at], changes) }
 
     {

@@ -77,8 +77,8 @@ pub proof fn later_rows_never_change_a_year(
 
   a = started_by(a_entries, year)
   b = started_by(b_entries, year)
-  started_are_listed(a_rows, a_entries, year)
-  started_are_listed(b_rows, b_entries, year)
+  started_come_from_earlier_rows(a_rows, a_entries, year)
+  started_come_from_earlier_rows(b_rows, b_entries, year)
   earlier_rows_are_shared(a_rows, b_rows, year)
   earlier_rows_are_shared(b_rows, a_rows, year)
   prove every i in 0..a.size { are_alike_in(a[i], b[i], year) } by {
@@ -250,12 +250,12 @@ proof fn earlier_rows_are_shared(rows: [Row], others: [Row], year: Int) {
 }
 
 // The assets that have started by `year` are the ones that the rows until then list.
-proof fn started_are_listed(rows: [Row], entries: [Entry], year: Int) {
-  require are_listed(rows, entries)
-  claim are_listed(rows_until(rows, year), started_by(entries, year))
+proof fn started_come_from_earlier_rows(rows: [Row], entries: [Entry], year: Int) {
+  require are_assets_of(rows, entries)
+  claim are_assets_of(rows_until(rows, year), started_by(entries, year))
 
   if rows.last() is some(last) {
     earlier = if last.kind() is :asset { entries[..entries.size - 1] } else { entries }
-    started_are_listed(rows[..rows.size - 1], earlier, year)
+    started_come_from_earlier_rows(rows[..rows.size - 1], earlier, year)
   }
 }

@@ -3,7 +3,7 @@
 part of register
 
 // Whether there's one entry for each asset's row, in the same order.
-spec fn are_listed(rows: [Row], entries: [Entry]) -> Bool {
+spec fn are_assets_of(rows: [Row], entries: [Entry]) -> Bool {
   assets = rows.filter(row => row.kind() is :asset)
   entries.size == assets.size and every i, row in assets { row.gives_entry(entries[i]) }
 }
@@ -30,7 +30,7 @@ spec fn are_changes_of(rows: [Row], changes: [Change]) -> Bool {
 // Whether the entries say all that the rows say, and nothing else. An entry can only hold a
 // revision or a disposal that has its name.
 spec fn are_entries_of(rows: [Row], entries: [Entry]) -> Bool {
-  are_listed(rows, entries)
+  are_assets_of(rows, entries)
     and (every j in 0..entries.size {
       every i in 0..j { entries[i].name != entries[j].name }
     })
