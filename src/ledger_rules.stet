@@ -72,8 +72,9 @@ spec fn is_row_of(row: ReportRow, entry: Entry, year: Int, precision: Precision)
 
 // Whether there's one row for each asset that's reported, in the same order.
 spec fn are_rows_of(rows: [ReportRow], entries: [Entry], year: Int, precision: Precision) -> Bool {
-  listed = reported_in(entries, year)
-  rows.size == listed.size and every i, row in rows { is_row_of(row, listed[i], year, precision) }
+  reported = reported_in(entries, year)
+  rows.size == reported.size
+    and every i, row in rows { is_row_of(row, reported[i], year, precision) }
 }
 
 spec fn Books.has_exact_totals(self) -> Bool {
