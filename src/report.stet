@@ -1,25 +1,23 @@
 // Lays out a schedule or a year report for a person to read.
+import arrays
 import printf
 import unicode
-import ./money { Amount, Money, Precision }
+import ./money { Amount, Precision }
 import ./entry { Disposal, Entry }
 import ./ledger { Account, Books, Figures }
 import ./schedule
 
-fn money_text(amount: Money) -> Text { amount.text().with_commas() }
-
-// Writes a total, which may be more than Money holds, in the same way.
-fn cents_text(cents: i128) -> Text {
-  sign = if cents < 0 { "-" } else { "" }
-  "{sign}{(cents / 100).abs()}.{Int(cents % 100).abs().zero_pad(2)}".with_commas()
-}
-
-// Writes an amount of a year report, which is in cents and has been rounded to `precision`.
-fn figure_text(cents: i128, precision: Precision) -> Text {
-  match precision {
-    :cents => cents_text(cents)
-    :whole => "{cents / 100}".with_commas()
+// Writes an amount that has been rounded to `precision`. It takes cents, since a total may be more
+// than Money holds.
+fn amount_text(cents: i128, precision: Precision = :cents) -> Text {
+  var text = (cents / 100).abs().text().with_commas()
+  if cents < 0 { text.insert(0, "-") }
+  if precision is :cents {
+    text.push('.')
+    text.add_padded(Int(cents % 100).abs(), 2)
   }
+
+  text
 }
 
 fn life_text(months: Int) -> Text {
@@ -34,7 +32,9 @@ fn heading(entry: Entry) -> Text {
   asset = entry.asset
   rate = asset.rate.text().without_trailing_zeros()
   var text = "{printf.replace_control_chars(entry.name)}\n"
-  text.add("Cost {money_text(asset.cost)}, salvage {money_text(asset.salvage)}, rate {rate}%\n")
+  text.add(
+    "Cost {amount_text(asset.cost.units)}, salvage {amount_text(asset.salvage.units)}, rate {rate}%\n"
+  )
   text.add("Life of {life_text(entry.original_months)} from {entry.start}\n")
   for revision in entry.revisions {
     text.add("Revised to {life_text(revision.months)} in all on {revision.date}\n")
@@ -46,14 +46,14 @@ fn heading(entry: Entry) -> Text {
 fn disposal_text(disposal: Disposal, value_left: Amount) -> Text {
   gain = disposal.gain(value_left)
   outcome: Text = if gain > 0 {
-    "a gain of {money_text(gain)}"
+    "a gain of {amount_text(gain.units)}"
   } else if gain < 0 {
-    "a loss of {money_text(-gain)}"
+    "a loss of {amount_text(-gain.units)}"
   } else {
     "no gain or loss"
   }
 
-  "Disposed of on {disposal.date} for {money_text(disposal.proceeds)}, {outcome}\n"
+  "Disposed of on {disposal.date} for {amount_text(disposal.proceeds.units)}, {outcome}\n"
 }
 
 // Returns the asset's terms, a table with a row for each year, and then any disposal.
@@ -65,8 +65,8 @@ pub fn section(entry: Entry) -> Text {
       line.year.zero_pad(4),
       "{line.months}",
       line.method.title,
-      money_text(line.depreciation),
-      money_text(line.value_left),
+      amount_text(line.depreciation.units),
+      amount_text(line.value_left.units),
     ])
   }
 
@@ -78,19 +78,28 @@ pub fn section(entry: Entry) -> Text {
   text
 }
 
-fn figure_cells<T: Copy>(name: Str, figures: Figures<T>, text: fn(T) -> Text) -> List<Text> {
+fn figure_columns<T: Copy>(figures: Figures<T>) -> [T; 7] {
   Figures { opening, added, depreciation, disposed, closing, proceeds, gain } = figures
-  [Text(name)] + [opening, added, depreciation, disposed, closing, proceeds, gain].map(text)
+  [opening, added, depreciation, disposed, closing, proceeds, gain]
 }
 
-fn account_cells(name: Str, account: Account<i128>, precision: Precision) -> List<Text> {
-  Account { opening, added, disposed, closing } = account
-  [Text(name)] + [opening, added, disposed, closing].map(cents => figure_text(cents, precision))
+fn account_columns(account: Account<i128>) -> [i128; 4] {
+  [account.opening, account.added, account.disposed, account.closing]
 }
 
-// Lays out rows that each have a name and then amounts.
+fn amount_cells(name: Str, amounts: [i128], precision: Precision) -> List<Text> {
+  [Text(name)] + amounts.map(cents => amount_text(cents, precision))
+}
+
+// Lays out a row of headings, and rows that each have a name on the left and then amounts.
 fn amounts_table(rows: [List<Text>]) -> Text {
-  unicode.format_table(rows, [:left, :right, :right, :right, :right, :right, :right, :right])
+  require not rows.is_empty()
+
+  unicode.format_table(rows, List.filled_by(rows[0].size, at => if at == 0 {
+    :left
+  } else {
+    :right
+  }))
 }
 
 // Returns the year, a table of the assets with their total, and a table of the two accounts.
@@ -100,15 +109,15 @@ pub fn year_report(books: Books) -> Text {
     ["Asset", "Opening", "Added", "Depreciation", "Disposed", "Closing", "Proceeds", "Gain"],
   ]
   for row in books.rows {
-    name = printf.replace_control_chars(row.name)
-    assets.push(figure_cells(name, row.figures, amount => figure_text(amount.units, precision)))
+    amounts = arrays.map(figure_columns(row.figures), amount => i128(amount.units))
+    assets.push(amount_cells(printf.replace_control_chars(row.name), amounts, precision))
   }
 
-  assets.push(figure_cells("Total", books.total, cents => figure_text(cents, precision)))
+  assets.push(amount_cells("Total", figure_columns(books.total), precision))
   accounts: List<List<Text>> = [
     ["Account", "Opening", "Added", "Disposed", "Closing"],
-    account_cells("Cost", books.cost, precision),
-    account_cells("Accumulated depreciation", books.accumulated, precision),
+    amount_cells("Cost", account_columns(books.cost), precision),
+    amount_cells("Accumulated depreciation", account_columns(books.accumulated), precision),
   ]
 
   "Year {books.year.zero_pad(4)}\n{amounts_table(assets)}\n{amounts_table(accounts)}"
