@@ -30,11 +30,11 @@ fn life_text(months: Int) -> Text {
 
 fn heading(entry: Entry) -> Text {
   asset = entry.asset
+  cost = amount_text(asset.cost.units)
+  salvage = amount_text(asset.salvage.units)
   rate = asset.rate.text().without_trailing_zeros()
   var text = "{printf.replace_control_chars(entry.name)}\n"
-  text.add(
-    "Cost {amount_text(asset.cost.units)}, salvage {amount_text(asset.salvage.units)}, rate {rate}%\n"
-  )
+  text.add("Cost {cost}, salvage {salvage}, rate {rate}%\n")
   text.add("Life of {life_text(entry.original_months)} from {entry.start}\n")
   for revision in entry.revisions {
     text.add("Revised to {life_text(revision.months)} in all on {revision.date}\n")
@@ -93,13 +93,11 @@ fn amount_cells(name: Str, amounts: [i128], precision: Precision) -> List<Text> 
 
 // Lays out a row of headings, and rows that each have a name on the left and then amounts.
 fn amounts_table(rows: [List<Text>]) -> Text {
-  require not rows.is_empty()
+  require not rows.is_empty() and not rows[0].is_empty()
 
-  unicode.format_table(rows, List.filled_by(rows[0].size, at => if at == 0 {
-    :left
-  } else {
-    :right
-  }))
+  var alignments = List.filled(rows[0].size, unicode.Align.right)
+  alignments[0] = :left
+  unicode.format_table(rows, alignments)
 }
 
 // Returns the year, a table of the assets with their total, and a table of the two accounts.
