@@ -62,6 +62,22 @@ spec fn have_same_terms(now: [Entry], was: [Entry]) -> Bool {
   now.size == was.size and every i, entry in now { entry.has_same_terms(was[i]) }
 }
 
+// Whether the change is in the order that an Entry needs: no revision comes before a disposal, or
+// before an earlier revision.
+spec fn is_next(change: Change, entry: Entry) -> Bool {
+  every done in entry.revisions { change is :revision(revision) and done.date <= revision.date }
+}
+
+fn apply(edit entries: Map<Text, Entry>, change: Change) {
+  proved require every name, entry in entries { entry.name == name and is_next(change, entry) }
+
+  edit entry = entries.get(change.name()) else fail change.lacks_asset()
+  match change {
+    :revision(revision) => entry.revise(revision)
+    :disposal(disposal) => entry.dispose(disposal)
+  }
+}
+
 // Applies each change that can be followed, and returns a mistake for each of the others.
 pub fn apply_all(edit entries: Map<Text, Entry>, take changes: List<Change>) -> List<Mistake> {
   proved require are_unchanged(entries)
@@ -79,15 +95,7 @@ pub fn apply_all(edit entries: Map<Text, Entry>, take changes: List<Change>) -> 
     invariant have_only(entries, changes[..at])
     invariant if mistakes.is_empty() { have_all(entries, changes[..at]) }
 
-    {
-      edit entry = entries.get(change.name()) else fail change.lacks_asset()
-      match change {
-        :revision(revision) => entry.revise(revision)
-        :disposal(disposal) => entry.dispose(disposal)
-      }
-    } catch mistake {
-      mistakes.push(mistake)
-    }
+    apply(edit entries, change) catch mistake { mistakes.push(mistake) }
   }
 
   mistakes

@@ -189,3 +189,8 @@ test "disposals that can't be followed are reported along with such revisions" {
     "10: {late}",
   ]
 }
+
+test "a disposal is matched before a revision, even from the other end of the calendar" {
+  rows = "A,0000-01-01,1,1,0,0%,\nA,0000-01-01,2,,,,\nA,9999-12-31,,,,,0\n"
+  expect mistakes_in(proceeds_header + rows).is_empty()
+}
