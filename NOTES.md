@@ -11,8 +11,8 @@ None.
 3. The switch comes in the first year that straight line writes off more, with both methods
    compared over the same months in service.
 4. If the file is still accepted, no row changes the report of a year before its own. A revision or
-   a disposal changes no earlier year of its asset's schedule, and no other asset, even if it's dated
-   before a revision that's already in the file.
+   a disposal changes no earlier year of its asset's schedule, and no other asset, even if it's
+   dated before a revision that's already in the file.
 5. A file with a mistake in it gives no schedules and no year report, so nobody books from a partial
    report.
 6. In a file that's accepted, every line is a row of its own. No quote can hide a row, or give its

@@ -1,9 +1,12 @@
 # depreciate
 
-Prints a depreciation schedule for each asset in a file, in the file's order. A schedule starts with
-declining balance, switches to straight line when that writes off more, and ends exactly at salvage
-value. It also records disposals, and prints a report for closing a year, to the cent or in whole
-units.
+`depreciate` is a command for bookkeepers. It reads a CSV file of assets, and prints a depreciation
+schedule for each one, in the file's order. A schedule shows what's written off each year and what
+value is left. It starts with declining balance, switches to straight line when that writes off
+more, and ends exactly at salvage value, which is the asset's worth at the end of its life.
+
+The file can also revise an asset's life or record its disposal, and the command can print a report
+for closing a year, to the cent or in whole units.
 
 ## Running it
 Build it with `stet build`, which writes tmp/main. Save this as assets.csv:
@@ -30,7 +33,7 @@ if the output, even that of `--help`, couldn't all be written. A closed pipe, as
 it quietly with 141.
 
 ## The file
-It's UTF-8 CSV, separated by commas. The columns can be in any order, and others are ignored.
+The file is UTF-8 CSV, separated by commas. The columns can be in any order, and others are ignored.
 
 | Column | Holds |
 |-|-|
@@ -60,15 +63,15 @@ Some slips get no message:
 
 ## Disposals
 A row with only an asset, a date and proceeds **disposes** of that asset. It can be anywhere in the
-file. Here the van is sold:
+file. To sell the van, save this as sold.csv:
 
     asset,date,life,cost,salvage,rate,proceeds
     Van,2024-07-15,5,30000,3000,40%,
     Van,2026-10-20,,,,,9000
     Laptop,2026-03-05,3,1800,0,50%,
 
-Its schedule stops with September 2026, at a value of 10,080.00. The gain is the proceeds less the
-value left, and is shown under the table:
+`tmp/main sold.csv` stops the van's schedule with September 2026, at a value of 10,080.00. The gain
+is the proceeds less the value left, and is shown under the table:
 
     Disposed of on 2026-10-20 for 9,000.00, a loss of 1,080.00
 
@@ -77,7 +80,7 @@ mistakes: proceeds on any other row, a disposal of an unknown asset or before it
 disposal, and a revision that's dated on or after its asset's disposal.
 
 ## Closing a year
-`tmp/main --year 2026 assets.csv` prints that year's report in place of the schedules. The year has
+`tmp/main --year 2026 sold.csv` prints that year's report in place of the schedules. The year has
 to be four digits, and the whole file is still checked. For the file above, it prints:
 
     Year 2026
@@ -106,7 +109,7 @@ The second table has the two ledger accounts. The year's depreciation is added t
 disposal takes out the asset's whole cost and all its depreciation. Totals are exact, however large.
 
 ## Whole units
-`tmp/main --year 2026 --whole assets.csv` prints the same report in whole currency units, for
+`tmp/main --year 2026 --whole sold.csv` prints the same report in whole currency units, for
 accounts and tax returns. The options can come in either order, but `--whole` without `--year` is a
 wrong command line. The file can still have cents, and depreciation is still worked out to the cent.
 
@@ -145,72 +148,36 @@ wrong command line. The file can still have cents, and depreciation is still wor
   salvage.
 
 ## What's proved
-**Schedules.** For every asset, with any revisions and disposal that are accepted:
-- The schedule has one line for each year with a month in service. It never dips below salvage and
-  never goes up. It ends exactly at salvage, unless a disposal takes away months of the life.
-- Each value left is the one before less that year's depreciation, and the depreciation adds up to
-  cost less the last value left.
-- Each year's months, method and amount follow "How it counts", so the switch comes in the first
-  year that straight line writes off more over the same months.
+The proofs are about the figures. They start from the file's rows, once those have been split into
+cells, and end before the figures are laid out as text. For every file that's accepted:
+- **The assets are as written.** Each asset's row gives one asset, in order, and each revision and
+  disposal goes to just the asset that it names. No line break is inside quotes. Dates and digits
+  are read by Stet's library, whose own proofs are relied on.
+- **Each schedule follows "How it counts",** including the year of the switch. Each value left is
+  the one before less that year's depreciation, and it never rises or dips below salvage. It ends
+  exactly at salvage, unless a disposal takes away months of the life.
+- **Each year report follows "Closing a year" and "Whole units".** Its rows, total and accounts
+  balance exactly, and it opens with the totals that the year before closed with. In whole units, an
+  asset's amounts are less than a unit off, but the totals can be many units off.
+- **The past stays as it was,** if the changed file is accepted too. Adding a revision or a disposal
+  changes no earlier year and no other asset's schedule. Rows that are dated after a year don't
+  change that year's report.
 
-**Year reports.** For every year and any assets, these hold of the figures, to the cent or in whole
-units, before they're laid out:
-- The assets that are listed, their order and their figures follow "Closing a year", and any
-  rounding follows "Whole units". The total and the two accounts add up those figures exactly.
-- In every row and the total, opening plus added, less depreciation and disposed, is closing, and
-  the gain is the proceeds less the disposed value. Each account balances too, and cost less
-  accumulated depreciation is the total value at both ends.
-- Each year's total and accounts open with what the year before closed with.
-- In whole units, the same assets are listed as to the cent. An asset's depreciation and gain are
-  less than a unit off, and its row's other amounts are the nearest unit. Depreciation is never
-  negative. The total and the two accounts add up every asset's rounding, so they can be many units
-  off.
-
-**Quotes.** In a file that's accepted, no line break, LF or CR, is inside quotes: each has an even
-number of quotes before it.
-
-**Files.** These proofs start from the file's rows, once they've been split into cells. For every
-file that's accepted:
-- Each asset's row gives one asset, in the file's order, with a name of its own and the date, life,
-  cost, salvage and rate that are written there. Dates and the digits of numbers are read by Stet's
-  library, whose own proofs are relied on.
-- Every revision goes to the asset that it names, and to no other. In each month, an asset's life is
-  the one from its latest revision so far, by date and not by its place in the file.
-- Every disposal goes to the asset that it names, with the date and proceeds that are written there,
-  and no other row has proceeds. It isn't before the asset's start, and is after all its revisions.
-- Adding a revision or a disposal changes no earlier year and no other asset's schedule, if the file
-  is still accepted. That holds whether it's dated before, between or after the other revisions, and
-  however the rows are ordered.
-- Adding, changing or removing rows that are dated after a year leaves all of that year's report
-  figures the same, if the file is still accepted.
-
-**The command.**
-- No schedule or report is printed until the whole file has been accepted.
-- It exits with 1 if the file is refused, and with 0 or 3 if it's accepted.
-- For an accepted file, 0 means that all the output was printed with no failure reported. With
-  `--year`, that's the year's report: in whole units with `--whole`, and otherwise to the cent.
-  Without `--year`, it's each asset's schedule, once and in order.
-- When help is asked for, it exits with 0 if that was printed with no failure reported, and
-  otherwise with 3.
-- Nothing can overflow or panic, whatever is in the file. It can still run out of memory, since it
-  holds the whole file.
+It's also proved that no schedule or report is printed until the whole file is accepted, and that a
+refused file gives exit code 1. Exit code 0 means that all that was asked for was printed, with no
+failure reported. `stet release` proves that no input can make the program overflow or panic, though
+it can run out of memory, since it holds the whole file.
 
 ## What's only tested
-- That it reads the file that the command line names.
-- Splitting the CSV into rows and cells: making a row of each line, finding the columns, and leaving
-  out spaces and blank rows.
-- That a file with no mistakes is accepted. The rules for accepting one asset, revision or disposal
-  are proved, but not that a whole file gets through.
-- That a second disposal is refused even if it repeats the first exactly.
-- The text of a schedule or a year report: its headings, its figures and its columns, and the gain
-  or loss that's shown under a schedule.
-- Reading the four digits of `--year`, and refusing `--whole` without it.
-- That it exits with 3 only when the output really couldn't be written.
-- The help's text, the words and line numbers of messages, exit codes 2 and 141, and that a full
-  disk is reported.
+- Reading the command line and the file that it names, and splitting that into rows and cells, are
+  only tested.
+- It's only tested that a whole file with no mistakes is accepted, and that a second disposal is
+  refused even if it repeats the first exactly.
+- All the text is only tested: the headings, figures and columns of schedules and reports, the gain
+  or loss under a schedule, the messages with their line numbers, and the help.
+- So are exit codes 2 and 141, that a full disk is reported, and that 3 is given only when output
+  was really lost.
 
-Printed schedules and year reports are compared with worked examples, and with a separate plain
-model on generated files. Those have up to four assets with their revisions and disposals scattered
-among them, rates with up to ten decimal places, and lives in years or months. Other generated files
-have stray quotes and line breaks in their headers and rows. Scripts in test/ run the built program
-on large files, the longest life and a full disk.
+The tests compare the output with worked examples, and with a separate plain model on generated
+files. Scripts in test/ run the built program on large files and a full disk. To check a change, run
+`stet prove --thorough` and then `stet test --thorough --scripts`.
