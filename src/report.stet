@@ -1,5 +1,4 @@
 // Lays out a schedule or a year report for a person to read.
-import arrays
 import printf
 import unicode
 import ./money { Amount, Precision }
@@ -107,7 +106,7 @@ pub fn year_report(books: Books) -> Text {
     ["Asset", "Opening", "Added", "Depreciation", "Disposed", "Closing", "Proceeds", "Gain"],
   ]
   for row in books.rows {
-    amounts = arrays.map(figure_columns(row.figures), amount => i128(amount.units))
+    amounts = figure_columns(row.figures).map(amount => i128(amount.units))
     assets.push(amount_cells(printf.replace_control_chars(row.name), amounts, precision))
   }
 
